@@ -1,0 +1,93 @@
+// A season's matches, and how they're read from CSV.
+import csv
+import unicode
+
+// No match comes near this. It keeps a season's totals from overflowing.
+pub const max_goals = 9999
+
+pub type Goals = Int where 0 <= it <= max_goals
+pub data Score { home: Goals, away: Goals }
+
+// A match that hasn't started has no score.
+pub data Match { home: Text, away: Text, score: Score? }
+
+// Every team that has a match, played or not.
+pub fn teams(matches: [Match]) -> Set<Text> {
+  claim every team: Text {
+    result.has(team) == matches.any(game => game.home == team or game.away == team)
+  }
+
+  var names = Set<Text>()
+  for game in matches {
+    names.add(game.home)
+    names.add(game.away)
+  }
+
+  names
+}
+
+data Line { home: Text, away: Text, home_goals: Goals?, away_goals: Goals? }
+Line is csv.Csv
+
+pub type Mistake =
+  | blank_name
+  | unprintable_name
+  | two_spellings(Text, Text)
+  | plays_itself
+  | half_a_score
+
+pub data BadLine { line: Int, mistake: Mistake }
+
+pub BadLine is Shown {
+  fn text(self) -> Text {
+    reason: Text = match @mistake {
+      :blank_name => "a team's name is blank"
+      :unprintable_name => "a team's name has a character that can't be shown"
+      :two_spellings(first, second) => "\"{second}\" was spelled \"{first}\" earlier"
+      :plays_itself => "a team can't play itself"
+      :half_a_score => "give both teams' goals, or neither"
+    }
+
+    "line {@line}: {reason}"
+  }
+}
+
+// Remembers how each team was first spelled, so that a slip in case or spacing can't list it twice.
+type Spellings { by_key: Map<Text, Text> = Map() }
+
+fn Spellings.check(edit self, cell: Str) -> Text {
+  name = unicode.words(cell).join(" ")
+  if name.is_empty() { fail Mistake.blank_name }
+  if name.chars.any(c => c.is_unsafe_to_print()) { fail Mistake.unprintable_name }
+  first = @by_key.get_or_insert(unicode.name_key(name), name)
+  if first != name { fail Mistake.two_spellings(first, name) }
+  name
+}
+
+fn Line.to_match(self, edit spellings: Spellings) -> Match {
+  home = spellings.check(@home)
+  away = spellings.check(@away)
+  if home == away { fail Mistake.plays_itself }
+  score: Score? = match (@home_goals, @away_goals) {
+    (some(home_goals), some(away_goals)) => Score { home: home_goals, away: away_goals }
+    (none, none) => none
+    else => fail Mistake.half_a_score
+  }
+
+  Match { home, away, score }
+}
+
+pub fn parse(text: Str) -> List<Match> {
+  var reader = csv.named_reader(text, ','), spellings = Spellings {}, matches = List<Match>()
+  reader.rename_columns(name => name.trim().lower_ascii())
+  while reader.next() {
+    line = reader.decode<Line>(csv.RecordOptions { trim_cells: true })
+    game = line.to_match(edit spellings) catch mistake {
+      fail BadLine { line: reader.line, mistake }
+    }
+
+    matches.push(game)
+  }
+
+  matches
+}

@@ -1,0 +1,43 @@
+const header = "home,away,home_goals,away_goals\n"
+
+test "results and matches still to come are read" {
+  matches = parse("{header}Avon,Brent,2,1\n\"Calder, St. John\",Avon,,\n")
+  expect matches == [
+    Match { home: "Avon", away: "Brent", score: Score { home: 2, away: 1 } },
+    Match { home: "Calder, St. John", away: "Avon", score: none },
+  ]
+  expect teams(matches).keys() == ["Avon", "Brent", "Calder, St. John"]
+}
+
+test "a spreadsheet's extra columns, capitals and spaces don't matter" {
+  expect parse("\u{feff}Date, Away,Home,Home_Goals,Away_Goals\r\n1 May, Brent ,Avon  Town, 2,1\r\n")
+    == parse("{header}Avon Town,Brent,2,1")
+}
+
+test "a team can't get in twice by its spelling" {
+  expect parse("{header}Avon,Brent,1,0\nBrent,AVON,,") fails BadLine {
+    line: 3,
+    mistake: :two_spellings("Avon", "AVON"),
+  }
+
+  expect parse("{header}Alavés,Brent,1,0\nBrent,Alave\u{301}s,,") fails BadLine {
+    line: 3,
+    mistake: :two_spellings(_, _),
+  }
+}
+
+test "a match that makes no sense is refused" {
+  expect parse("{header}Avon,Avon,1,0") fails BadLine { line: 2, mistake: :plays_itself }
+  expect parse("{header}Avon, ,1,0") fails BadLine { line: 2, mistake: :blank_name }
+  expect parse("{header}Avon,B\u{1b}[2J,1,0") fails BadLine { line: 2, mistake: :unprintable_name }
+  expect parse("{header}Avon,Brent,1,") fails BadLine { line: 2, mistake: :half_a_score }
+}
+
+test "goals have to be a whole number in range" {
+  goals = each("-1", "two", "1.5", "10000")
+  expect parse("{header}Avon,Brent,{goals},0") fails csv.RecordError { line: 2, .. }
+}
+
+test "misnamed columns of goals aren't taken for matches still to come" {
+  expect parse("home,away,hg,ag\nAvon,Brent,1,0") fails csv.RecordError { .. }
+}
