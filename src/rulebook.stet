@@ -1,0 +1,39 @@
+// The competition's rules, which the crew supplies as JSON.
+import json { Json }
+
+// What a rule compares. More is always better.
+pub table Figure  | label: Str {
+  points          | "points"
+  goal_difference | "goal difference"
+  goals_scored    | "goals scored"
+  away_goals      | "away goals"
+  wins            | "wins"
+}
+
+// A head-to-head rule takes its figure from the tied teams' mini-table, and any other rule from the
+// season's totals. legacy/scoreboard.py knows the rules by these same names.
+pub table Rule                 | figure: Figure   | is_head_to_head: Bool {
+  points                       | :points          | false
+  goal_difference              | :goal_difference | false
+  goals_scored                 | :goals_scored    | false
+  away_goals                   | :away_goals      | false
+  wins                         | :wins            | false
+  head_to_head_points          | :points          | true
+  head_to_head_goal_difference | :goal_difference | true
+  head_to_head_goals_scored    | :goals_scored    | true
+  head_to_head_away_goals      | :away_goals      | true
+  head_to_head_wins            | :wins            | true
+}
+
+// As with goals, the limit keeps a season's totals from overflowing.
+pub type Points = Int where 0 <= it <= 9999
+
+pub data Rulebook { win: Points = 3, draw: Points = 1, tiebreakers: List<Rule> }
+  where draw <= win, "a draw can't be worth more than a win"
+
+Rulebook is Json
+
+// The rules in the order that they're tried. Points always come first.
+pub fn Rulebook.rules(self) -> List<Rule> { [Rule.points] + @tiebreakers }
+
+pub fn parse(text: Str) -> Rulebook { json.decode_strict<Rulebook>(text) }
