@@ -1,0 +1,18 @@
+"""The Python side of old_display.stet. It only converts values, to and from the older module."""
+
+from dataclasses import asdict
+
+import scoreboard
+from stet import Totals
+
+
+def as_tuples(matches):
+    return [
+        (match.home, match.away, None if match.score is None else (match.score.home, match.score.away))
+        for match in matches
+    ]
+
+
+def totals(matches, book):
+    records = scoreboard.totals(as_tuples(matches), book.win, book.draw)
+    return [Totals(team=team, **asdict(record)) for team, record in records.items()]

@@ -1,0 +1,45 @@
+// Calls the crew's older Python module, legacy/scoreboard.py, by way of old_display.py.
+import glue
+import ./rulebook { Rulebook }
+import ./season { Match }
+
+// One team's season so far.
+pub data Totals {
+  team: Text,
+  wins: Size = 0,
+  draws: Size = 0,
+  losses: Size = 0,
+  goals_scored: Size = 0,
+  goals_conceded: Size = 0,
+  away_goals: Size = 0,
+  points: Size = 0,
+}
+
+pub fn Totals.played(self) -> Int { @wins + @draws + @losses }
+
+pub fn Totals.goal_difference(self) -> Int { @goals_scored - @goals_conceded }
+
+pub port OldModule {
+  totals(matches: [Match], book: Rulebook) readonly -> List<Totals> fails glue.LibraryError
+}
+
+// The older module left out a team, repeated one or made one up.
+pub data WrongTeams {}
+
+fn check_teams(listed: [Text], matches: [Match]) {
+  claim if succeeds { is_permutation(listed, season.teams(matches).keys()) }
+
+  if listed.sorted() != season.teams(matches).keys().sorted() { fail WrongTeams {} }
+}
+
+// The older module's totals. It lists the teams as they come in the matches, so they're sorted by
+// name here, which is the order that level teams are shown in.
+pub fn totals(matches: [Match], book: Rulebook) -> List<Totals> {
+  claim if succeeds {
+    is_permutation(result.map(each => each.team), season.teams(matches).keys())
+  }
+
+  by_name = OldModule.totals(matches, book).sorted_by(each => each.team[..])
+  check_teams(by_name.map(each => each.team), matches)
+  by_name
+}
