@@ -1,4 +1,6 @@
-import ./samples { circle, played, unplayed, usual_rules }
+import random
+import ./model
+import ./samples { Game, circle, league_of, played, round_robin, unplayed, usual_rules }
 
 fn places(matches: [Match], book: Rulebook = usual_rules) -> Text {
   standings(matches, book).map(row => "{row.place}{row.totals.team}").join(" ")
@@ -42,3 +44,33 @@ test "with no tiebreakers, teams on the same points are level" {
 }
 
 test "no matches make an empty table" { expect places([]) == "" }
+
+fn placed_teams(matches: [Match], book: Rulebook) -> List<(Int, Text)> {
+  standings(matches, book).map(row => (row.place, row.totals.team))
+}
+
+test "any league, under any rules, matches the model" (games: List<Game>, book: Rulebook) {
+  matches = league_of(games)
+  expect placed_teams(matches, book) == model.places(matches, book)
+}
+
+test "close-run leagues match the model" {
+  var ties_within_ties = 0
+  for seed in 0..500 {
+    matches = round_robin(u64(seed))
+    expect placed_teams(matches, usual_rules) == model.places(matches, usual_rules)
+    ties_within_ties += Int(standings(matches, usual_rules).any(row => row.splits.size >= 3))
+  }
+
+  expect ties_within_ties >= 10
+}
+
+test "shuffling the matches changes nothing in the table" (
+  league: u64,
+  shuffle: u64,
+  book: Rulebook,
+) {
+  var shuffled = round_robin(league), rng = random.new(shuffle)
+  rng.shuffle(edit shuffled)
+  expect standings(shuffled, book) == standings(round_robin(league), book)
+}

@@ -1,4 +1,5 @@
 // Helpers that several modules' tests share.
+import random
 import ./rulebook { Rulebook }
 import ./season { Goals, Match, Score }
 
@@ -21,4 +22,29 @@ pub const usual_rules = Rulebook {
     :goal_difference,
     :goals_scored,
   ],
+}
+
+// Generated leagues have few teams and few goals, so that they're full of ties.
+pub type Club = a | b | c | d | e
+pub type FewGoals = Int where 0 <= it <= 3
+pub data Game { home: Club, away: Club, goals: (FewGoals, FewGoals)? }
+
+pub fn league_of(games: [Game]) -> List<Match> {
+  games.filter(game => game.home != game.away).map(game => Match {
+    home: game.home.name,
+    away: game.away.name,
+    score: game.goals.map(((home, away)) => Score { home, away }),
+  })
+}
+
+// Everyone has met everyone, which makes circles and ties within ties common.
+pub fn round_robin(seed: u64) -> List<Match> {
+  var rng = random.new(seed), matches = List<Match>()
+  for at, home in Club.all {
+    for away in Club.all[..at] {
+      matches.push(played(home.name, rng.below(3), rng.below(3), away.name))
+    }
+  }
+
+  matches
 }
