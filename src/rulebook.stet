@@ -10,6 +10,10 @@ pub table Figure  | label: Str {
   wins            | "wins"
 }
 
+pub fn Figure.show(self, value: Int) -> Text {
+  if self is :goal_difference and value > 0 { "+{value}" } else { "{value}" }
+}
+
 // A head-to-head rule takes its figure from the tied teams' mini-table, and any other rule from the
 // season's totals. legacy/scoreboard.py knows the rules by these same names.
 pub table Rule                 | figure: Figure   | is_head_to_head: Bool {
