@@ -4,22 +4,30 @@ import glue
 import io
 import system
 import ./display
+import ./live { LiveMatch }
 import ./old_display
 import ./ranking
 import ./rulebook { Rulebook }
-import ./season { Match }
+import ./season { Match, Score }
 
 // Shows a league table as it stands, with ties broken by mini-tables.
 data Options {
   command: Command,
   matches: cli.File,  // the season's matches, as CSV
   rules: cli.File,    // the points and tiebreakers, as JSON
+  home: Text?,        // the live match's home team
+  away: Text?,        // the live match's away team
+  score: Score?,      // the live score, home team first (0-0 if left out)
 }
+  where (home is none) == (away is none), "--home and --away go together",
+    score is none or home is not none, "--score needs --home and --away"
 
 type Command =
   | table  // print the table
 
-Options is cli.Cli { command as "COMMAND" }
+Options is cli.Cli {
+  command as "COMMAND", home as "--home TEAM", away as "--away TEAM", score as "--score H-A"
+}
 
 // A mistake that the crew can put right.
 type BadInput { message: Text }
@@ -34,11 +42,23 @@ fn read_rules(file: cli.File) -> Rulebook {
   rulebook.parse(text) catch e { fail BadInput { message: "{file.text()}: {e}" } }
 }
 
+fn find_live_match(options: Options, matches: [Match]) -> LiveMatch? {
+  home = try options.home
+  away = try options.away
+  LiveMatch.find(matches, home, away) catch refusal {
+    fail BadInput { message: "{home} v {away} {refusal.message}" }
+  }
+}
+
 fn run(options: Options) -> Text {
   matches = read_matches(options.matches)
   book = read_rules(options.rules)
+  live_match = find_live_match(options, matches)
+  score = options.score else Score { home: 0, away: 0 }
+  heading = live_match.map(game => "As it stands: {game.scoreline(score)}\n\n") else ""
+  as_it_stands = live_match.map(game => game.season_at(score)) else matches
   match options.command {
-    :table => display.league_table(ranking.standings(matches, book))
+    :table => heading + display.league_table(ranking.standings(as_it_stands, book))
   }
 }
 

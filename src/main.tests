@@ -4,6 +4,7 @@ import server/scenarios { CommandResult, run_command, write_file }
 const example_matches: [u8] = embed "../example/matches.csv"
 const example_rules: [u8] = embed "../example/rules.json"
 const inputs = "--matches matches.csv --rules rules.json"
+const live_inputs = "{inputs} --home Calder --away Avon"
 
 fn with_example(scene: fn()) {
   scenarios.run(main, autostart: false, () => {
@@ -39,5 +40,49 @@ test "a mistake in a file is reported, with where it is" with scenarios {
       == refused("rules.json: a draw can't be worth more than a win")
     write_file("matches.csv", "home,away,home_goals,away_goals\nAvon,Avon,1,0\n")
     expect run_command("table {inputs}") == refused("matches.csv: line 2: a team can't play itself")
+  })
+}
+
+test "the live score can make a tie of three" with scenarios {
+  expected = """
+    As it stands: Calder 3-0 Avon
+
+    Pos  Team     P  W  D  L  GF  GA  GD  Pts
+      1  Calder   3  2  0  1   4   2  +2    6
+      2  Brent    3  2  0  1   5   3  +2    6
+      3  Avon     3  2  0  1   3   3   0    6
+      4  Derwent  3  0  0  3   1   5  -4    0
+    """
+  with_example(() => {
+    expect run_command("table {live_inputs} --score 3-0") == printed(expected)
+  })
+}
+
+test "level teams share a marked place" with scenarios {
+  expected = """
+    As it stands: Calder 0-0 Avon
+
+    Pos  Team    P  W  D  L  GF  GA  GD  Pts
+     =1  Avon    1  0  1  0   0   0   0    1
+     =1  Calder  1  0  1  0   0   0   0    1
+      3  Brent   0  0  0  0   0   0   0    0
+    """
+  with_example(() => {
+    write_file("matches.csv", "home,away,home_goals,away_goals\nCalder,Avon,,\nAvon,Brent,,\n")
+    expect run_command("table {live_inputs}") == printed(expected)
+  })
+}
+
+test "a live match that's wrong or half given is refused" with scenarios {
+  (arguments, message) = each(
+    ("--home Avon --away Brent", "Avon v Brent already has a score"),
+    ("--home Calder", "--home and --away go together"),
+    ("--score 1-0", "--score needs --home and --away"),
+    ("--home Calder --away Avon --score 1", "a score such as 2-1"),
+  )
+  with_example(() => {
+    result = run_command("table {inputs} {arguments}")
+    expect result.exit_code == 2 and result.stdout == ""
+    expect result.stderr.contains(message)
   })
 }

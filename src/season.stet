@@ -8,6 +8,22 @@ pub const max_goals = 9999
 pub type Goals = Int where 0 <= it <= max_goals
 pub data Score { home: Goals, away: Goals }
 
+pub Score is Shown {
+  fn text(self) -> Text { "{@home}-{@away}" }
+}
+
+pub Score is FromText {
+  misfit = "must be a score such as 2-1"
+
+  fn read(text: Str) -> Score? {
+    (home, some(away)) = text.cut('-') else return none
+    Score {
+      home: try Goals.of(try home.parse_digits(10)),
+      away: try Goals.of(try away.parse_digits(10)),
+    }
+  }
+}
+
 // A match that hasn't started has no score.
 pub data Match { home: Text, away: Text, score: Score? }
 

@@ -41,3 +41,9 @@ test "goals have to be a whole number in range" {
 test "misnamed columns of goals aren't taken for matches still to come" {
   expect parse("home,away,hg,ag\nAvon,Brent,1,0") fails csv.RecordError { .. }
 }
+
+test "a score reads back as it's written" (score: Score) { expect Score.read("{score}") == score }
+
+test "anything else isn't a score" {
+  expect Score.read(each("", "2", "2-", "-1-0", "1--1", "1-2-3", "2:1", "10000-0")) is none
+}

@@ -1,0 +1,36 @@
+// The match that's being played in the stadium.
+import unicode
+import ./season { Match, Score }
+
+// A season, with one of its unplayed matches set apart.
+pub type LiveMatch { pub readonly home: Text, pub readonly away: Text, others: List<Match> }
+
+pub table Refusal | message: Str {
+  already_played  | "already has a score in the file of matches"
+  other_way_round | "is listed with home and away the other way round"
+  not_listed      | "isn't in the file of matches"
+}
+
+fn is_between(game: Match, home: Str, away: Str) -> Bool {
+  unicode.name_key(game.home) == unicode.name_key(home)
+    and unicode.name_key(game.away) == unicode.name_key(away)
+}
+
+// The match has to be listed with no score, so that a slip can't add a team or count a match twice.
+pub fn LiveMatch.find(take matches: List<Match>, home: Str, away: Str) -> LiveMatch {
+  at = matches.find_where(game => game.score is none and is_between(game, home, away)) else {
+    if matches.any(game => is_between(game, home, away)) { fail Refusal.already_played }
+    if matches.any(game => is_between(game, away, home)) { fail Refusal.other_way_round }
+    fail Refusal.not_listed
+  }
+
+  found = matches.remove(at)
+  LiveMatch { home: found.home, away: found.away, others: matches }
+}
+
+// The season's matches, if this one ended with `score`.
+pub fn LiveMatch.season_at(self, score: Score) -> List<Match> {
+  @others + [Match { home: @home, away: @away, score }]
+}
+
+pub fn LiveMatch.scoreline(self, score: Score) -> Text { "{@home} {score} {@away}" }

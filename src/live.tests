@@ -1,0 +1,17 @@
+import ./samples { played, unplayed }
+
+test "the live score fills in one match, even if the teams are to meet again" {
+  matches = [played("A", 0, 0, "B"), unplayed("A", "B"), unplayed("A", "B")]
+  game = LiveMatch.find(matches, "a", "B")
+  score = Score { home: 2, away: 1 }
+  expect game.season_at(score)
+    == [played("A", 0, 0, "B"), unplayed("A", "B"), played("A", 2, 1, "B")]
+  expect game.scoreline(score) == "A 2-1 B"
+}
+
+test "only a match that's still to be played can be live" {
+  matches = [played("A", 1, 0, "B"), unplayed("B", "C")]
+  expect LiveMatch.find(matches, "A", "B") fails :already_played
+  expect LiveMatch.find(matches, "C", "B") fails :other_way_round
+  expect LiveMatch.find(matches, "B", "X") fails :not_listed
+}
