@@ -1,5 +1,6 @@
 // Lays out what the commands print.
 import unicode
+import ./captions
 import ./ranking { Row }
 import ./rulebook { Figure }
 
@@ -31,4 +32,8 @@ pub fn league_table(rows: [Row]) -> Text {
   } else {
     :right
   }))
+}
+
+pub fn caption_lines(rows: [Row]) -> Text {
+  rows.map(row => "{captions.caption(row, rows)}\n").join("")
 }

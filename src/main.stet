@@ -23,7 +23,8 @@ data Options {
     score is none or home is not none, "--score needs --home and --away"
 
 type Command =
-  | table  // print the table
+  | table     // print the table
+  | captions  // print a caption that explains each team's position
 
 Options is cli.Cli {
   command as "COMMAND", home as "--home TEAM", away as "--away TEAM", score as "--score H-A"
@@ -59,6 +60,7 @@ fn run(options: Options) -> Text {
   as_it_stands = live_match.map(game => game.season_at(score)) else matches
   match options.command {
     :table => heading + display.league_table(ranking.standings(as_it_stands, book))
+    :captions => heading + display.caption_lines(ranking.standings(as_it_stands, book))
   }
 }
 

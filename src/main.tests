@@ -86,3 +86,17 @@ test "a live match that's wrong or half given is refused" with scenarios {
     expect result.stderr.contains(message)
   })
 }
+
+test "captions come one to a line" with scenarios {
+  expected = """
+    As it stands: Calder 1-1 Avon
+
+    Avon are 1st with 7 points.
+    Brent are 2nd with 6 points.
+    Calder are 3rd with 4 points.
+    Derwent are 4th with 0 points.
+    """
+  with_example(() => {
+    expect run_command("captions {live_inputs} --score 1-1") == printed(expected)
+  })
+}

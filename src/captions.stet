@@ -1,0 +1,73 @@
+// Says in words why a team is where it is.
+import ./ranking { Row }
+import ./tiebreak { Entry, Split }
+
+// A caption has to fit on a screen, so it counts the teams in a longer list than this.
+const max_named = 4
+
+pub fn caption(row: Row, rows: [Row]) -> Text {
+  team = row.totals.team
+  points = row.totals.points.with_noun("point", "points")
+  var sentences: List<Text> = ["{team} are {position(row, rows)} with {points}."]
+  for split in row.splits {
+    if split.rule is not :points { sentences.push(explain(split.value, team)) }
+  }
+
+  level = row.level_with(rows)
+  if not level.is_empty() {
+    sentences.push("No rule separates them from {list_teams(level)}.")
+  }
+
+  sentences.join(" ")
+}
+
+// Such as "2nd" or "joint 2nd".
+pub fn position(row: Row, rows: [Row]) -> Text {
+  if row.level_with(rows).is_empty() { ordinal(row.place) } else { "joint {ordinal(row.place)}" }
+}
+
+pub fn ordinal(place: Int) -> Text { "{place}{suffix(place / 10 % 10, place % 10)}" }
+
+table suffix(tens: Int, units: Int) -> Str {
+  1 | _ => "th"
+  _ | 1 => "st"
+  _ | 2 => "nd"
+  _ | 3 => "rd"
+  _ | _ => "th"
+}
+
+fn explain(split: Split, team: Str) -> Text {
+  figure = split.rule.figure
+  own = split.entries.first_where(entry => entry.totals.team == team)
+    else panic("a team is in each of its own splits")
+
+  var above = List<Text>(), below = List<Text>()
+  for entry in split.entries.sorted_by(entry => -entry.value) {
+    rival = "{entry.totals.team} ({figure.show(entry.value)})"
+    if entry.value > own.value {
+      above.push(rival)
+    } else if entry.value < own.value {
+      below.push(rival)
+    }
+  }
+
+  var sides = List<Text>()
+  if not above.is_empty() { sides.push("behind {list_teams(above)}") }
+  if not below.is_empty() { sides.push("ahead of {list_teams(below)}") }
+
+  basis: Text = if split.rule.is_head_to_head {
+    "{figure.label} in a mini-table of {split.entries.size}"
+  } else {
+    "overall {figure.label}"
+  }
+
+  "On {basis}, {team} ({figure.show(own.value)}) are {sides.join(" but ")}."
+}
+
+fn list_teams(teams: [Text]) -> Text {
+  require teams.size > 0
+
+  if teams.size > max_named { return "{teams.size} other teams" }
+  last = teams.size - 1
+  if last == 0 { teams[0] } else { "{teams[..last].join(", ")} and {teams[last]}" }
+}

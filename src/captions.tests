@@ -1,0 +1,56 @@
+import ./rulebook { Rulebook }
+import ./samples { circle, played, round_robin, unplayed, usual_rules }
+import ./season { Match }
+
+fn captions_for(matches: [Match]) -> List<Text> {
+  rows = ranking.standings(matches, usual_rules)
+  rows.map(row => caption(row, rows))
+}
+
+expect [1, 2, 3, 4, 11, 12, 13, 21, 102, 111].map(ordinal).join(" ")
+  == "1st 2nd 3rd 4th 11th 12th 13th 21st 102nd 111th"
+
+test "points alone, and teams that are level" {
+  expect captions_for([played("A", 1, 1, "B"), unplayed("A", "C")]) == [
+    "A are joint 1st with 1 point. No rule separates them from B.",
+    "B are joint 1st with 1 point. No rule separates them from A.",
+    "C are 3rd with 0 points.",
+  ]
+}
+
+test "the middle of a tie names both sides" {
+  expect captions_for(circle())[1]
+    == "B are 2nd with 3 points. "
+      + "On goal difference in a mini-table of 3, B (+1) are behind C (+2) but ahead of A (-3)."
+}
+
+test "each mini-table gets a sentence" {
+  matches = [played("A", 2, 0, "B"), played("B", 6, 3, "C"), played("C", 1, 0, "A")]
+  expect captions_for(matches)[1]
+    == "B are 2nd with 3 points. "
+      + "On goal difference in a mini-table of 3, B (+1) are ahead of C (-2). "
+      + "On points in a mini-table of 2, B (0) are behind A (3)."
+}
+
+test "a season's total is called overall" {
+  expect captions_for([played("A", 1, 0, "B"), played("C", 2, 1, "D")])[0]
+    == "C are 1st with 3 points. On overall goals scored, C (2) are ahead of A (1)."
+}
+
+test "a long list of teams is counted" {
+  matches = ["B", "C", "D", "E", "F"].map(away => unplayed("A", away))
+  expect captions_for(matches[..4])[0].ends_with("from B, C, D and E.")
+  expect captions_for(matches)[0].ends_with("from 5 other teams.")
+}
+
+test "a caption accounts once for each rival on the same points" (seed: u64, book: Rulebook) {
+  matches =
+    round_robin(seed).map(game => Match { ..game, home: "<{game.home}>", away: "<{game.away}>" })
+  rows = ranking.standings(matches, book)
+  for row in rows {
+    for rival in rows.filter(other => other != row) {
+      expect caption(row, rows).count(rival.totals.team)
+        == Int(rival.totals.points == row.totals.points)
+    }
+  }
+}
