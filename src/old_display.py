@@ -16,3 +16,8 @@ def as_tuples(matches):
 def totals(matches, book):
     records = scoreboard.totals(as_tuples(matches), book.win, book.draw)
     return [Totals(team=team, **asdict(record)) for team, record in records.items()]
+
+
+def order(matches, book):
+    tiebreakers = [rule.value for rule in book.tiebreakers]
+    return scoreboard.standings(as_tuples(matches), tiebreakers, book.win, book.draw)

@@ -21,6 +21,7 @@ pub fn Totals.goal_difference(self) -> Int { @goals_scored - @goals_conceded }
 
 pub port OldModule {
   totals(matches: [Match], book: Rulebook) readonly -> List<Totals> fails glue.LibraryError
+  order(matches: [Match], book: Rulebook) readonly -> List<Text> fails glue.LibraryError
 }
 
 // The older module left out a team, repeated one or made one up.
@@ -42,4 +43,13 @@ pub fn totals(matches: [Match], book: Rulebook) -> List<Totals> {
   by_name = OldModule.totals(matches, book).sorted_by(each => each.team[..])
   check_teams(by_name.map(each => each.team), matches)
   by_name
+}
+
+// The teams from top to bottom, as the old display would show them for the matches in this order.
+pub fn order(matches: [Match], book: Rulebook) -> List<Text> {
+  claim if succeeds { is_permutation(result, season.teams(matches).keys()) }
+
+  teams = OldModule.order(matches, book)
+  check_teams(teams, matches)
+  teams
 }

@@ -1,4 +1,4 @@
-import ./samples { played, unplayed }
+import ./samples { circle, played, unplayed, usual_rules }
 
 const points_only = Rulebook { tiebreakers: [] }
 
@@ -35,4 +35,14 @@ test "totals that lose, repeat or invent a team are refused" {
   names = each("A", "A A", "A B B", "A B C", "A C")
   OldModule.totals.answer_next(names.words().map(team => Totals { team }))
   expect totals([unplayed("A", "B")], points_only) fails WrongTeams {}
+}
+
+test "the old order of a circle depends on which match comes first" {
+  expect order(circle(), usual_rules) == ["A", "B", "C"]
+  expect order(circle().reversed(), usual_rules) == ["C", "A", "B"]
+}
+
+test "an old order that loses a team is refused" {
+  OldModule.order.answer_next(["A", "B", "B"])
+  expect order(circle(), usual_rules) fails WrongTeams {}
 }
