@@ -2,8 +2,14 @@
 import unicode
 import ./season { Match, Score }
 
-// A season, with one of its unplayed matches set apart.
-pub type LiveMatch { pub readonly home: Text, pub readonly away: Text, others: List<Match> }
+// One of a season's unplayed matches. It keeps its position among the others, because the old
+// display depends on their order.
+pub type LiveMatch {
+  pub readonly home: Text,
+  pub readonly away: Text,
+  earlier: List<Match>,
+  later: List<Match>,
+}
 
 pub table Refusal | message: Str {
   already_played  | "already has a score in the file of matches"
@@ -17,20 +23,20 @@ fn is_between(game: Match, home: Str, away: Str) -> Bool {
 }
 
 // The match has to be listed with no score, so that a slip can't add a team or count a match twice.
-pub fn LiveMatch.find(take matches: List<Match>, home: Str, away: Str) -> LiveMatch {
+pub fn LiveMatch.find(matches: [Match], home: Str, away: Str) -> LiveMatch {
   at = matches.find_where(game => game.score is none and is_between(game, home, away)) else {
     if matches.any(game => is_between(game, home, away)) { fail Refusal.already_played }
     if matches.any(game => is_between(game, away, home)) { fail Refusal.other_way_round }
     fail Refusal.not_listed
   }
 
-  found = matches.remove(at)
-  LiveMatch { home: found.home, away: found.away, others: matches }
+  found = matches[at]
+  LiveMatch { home: found.home, away: found.away, earlier: matches[..at], later: matches[at + 1..] }
 }
 
 // The season's matches, if this one ended with `score`.
 pub fn LiveMatch.season_at(self, score: Score) -> List<Match> {
-  @others + [Match { home: @home, away: @away, score }]
+  @earlier + [Match { home: @home, away: @away, score }] + @later
 }
 
 pub fn LiveMatch.scoreline(self, score: Score) -> Text { "{@home} {score} {@away}" }

@@ -5,7 +5,7 @@ test "the live score fills in one match, even if the teams are to meet again" {
   game = LiveMatch.find(matches, "a", "B")
   score = Score { home: 2, away: 1 }
   expect game.season_at(score)
-    == [played("A", 0, 0, "B"), unplayed("A", "B"), played("A", 2, 1, "B")]
+    == [played("A", 0, 0, "B"), played("A", 2, 1, "B"), unplayed("A", "B")]
   expect game.scoreline(score) == "A 2-1 B"
 }
 
