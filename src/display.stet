@@ -1,6 +1,8 @@
 // Lays out what the commands print.
 import unicode
 import ./captions
+import ./forecast { Outcome }
+import ./live { LiveMatch }
 import ./ranking { Row }
 import ./rulebook { Figure }
 
@@ -36,4 +38,30 @@ pub fn league_table(rows: [Row]) -> Text {
 
 pub fn caption_lines(rows: [Row]) -> Text {
   rows.map(row => "{captions.caption(row, rows)}\n").join("")
+}
+
+// A line for each score, and then what's wrong on each one that the old display gets wrong.
+pub fn forecast_report(game: LiveMatch, outcomes: [Outcome]) -> Text {
+  var lines: List<List<Text>> = [["Score", game.home, game.away, "Old display"]]
+  for outcome in outcomes {
+    lines.push([
+      "{outcome.score}",
+      outcome.home_position,
+      outcome.away_position,
+      outcome.verdict.label,
+    ])
+  }
+
+  wrong = outcomes.filter(outcome => outcome.verdict is not :right)
+  tried = outcomes.size.with_noun("scoreline", "scorelines")
+  var report = unicode.format_table(lines, [])
+  report.add("\nThe old display would be wrong on {wrong.size.with_commas()} of {tried}.\n")
+  for outcome in wrong {
+    report.add("\n{game.scoreline(outcome.score)}\n")
+    for correction in outcome.corrections {
+      report.add("  Shown {captions.ordinal(correction.old_place)}, but {correction.caption}\n")
+    }
+  }
+
+  report
 }

@@ -4,11 +4,12 @@ import glue
 import io
 import system
 import ./display
+import ./forecast
 import ./live { LiveMatch }
 import ./old_display
 import ./ranking
 import ./rulebook { Rulebook }
-import ./season { Match, Score }
+import ./season { Goals, Match, Score }
 
 // Shows a league table as it stands, with ties broken by mini-tables.
 data Options {
@@ -23,8 +24,15 @@ data Options {
     score is none or home is not none, "--score needs --home and --away"
 
 type Command =
-  | table     // print the table
-  | captions  // print a caption that explains each team's position
+  | table             // print the table
+  | captions          // print a caption that explains each team's position
+  | compare(Compare)  // list the scorelines on which the old display would be wrong
+
+data Compare {
+  more: Goals = 3,  // how many more goals each team might score
+}
+
+Compare is cli.Cli
 
 Options is cli.Cli {
   command as "COMMAND", home as "--home TEAM", away as "--away TEAM", score as "--score H-A"
@@ -61,6 +69,10 @@ fn run(options: Options) -> Text {
   match options.command {
     :table => heading + display.league_table(ranking.standings(as_it_stands, book))
     :captions => heading + display.caption_lines(ranking.standings(as_it_stands, book))
+    :compare(compare) => {
+      game = live_match else fail BadInput { message: "compare needs --home and --away" }
+      heading + display.forecast_report(game, forecast.outcomes(game, book, score, compare.more))
+    }
   }
 }
 
@@ -73,6 +85,8 @@ fn main() -> u8 {
   output = run(options) catch failure {
     return match failure {
       BadInput(e) => report(2, e.message)
+      forecast.TooManyGoals(_) =>
+        report(2, "--score and --more add up to over {season.max_goals} goals")
       glue.LibraryError(e) => report(1, "the older module failed: {e}")
       old_display.WrongTeams(_) => report(1, "the older module didn't list every team exactly once")
     }

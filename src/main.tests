@@ -100,3 +100,33 @@ test "captions come one to a line" with scenarios {
     expect run_command("captions {live_inputs} --score 1-1") == printed(expected)
   })
 }
+
+test "compare lists each scoreline, and corrects the wrong ones" with scenarios {
+  expected = """
+    As it stands: Calder 1-0 Avon
+
+    Score  Calder  Avon  Old display
+    1-0    3rd     1st   right
+    1-1    3rd     1st   right
+    2-0    2nd     3rd   WRONG: out of order
+    2-1    3rd     1st   right
+
+    The old display would be wrong on 1 of 4 scorelines.
+
+    Calder 2-0 Avon
+      Shown 2nd, but Brent are 1st with 6 points. On overall goal difference, Brent (+2) are ahead of Avon (+1) and Calder (+1).
+      Shown 3rd, but Calder are 2nd with 6 points. On overall goal difference, Calder (+1) are behind Brent (+2). On points in a mini-table of 2, Calder (3) are ahead of Avon (0).
+      Shown 1st, but Avon are 3rd with 6 points. On overall goal difference, Avon (+1) are behind Brent (+2). On points in a mini-table of 2, Avon (0) are behind Calder (3).
+    """
+  with_example(() => {
+    expect run_command("compare {live_inputs} --score 1-0 --more 1") == printed(expected)
+  })
+}
+
+test "compare needs a live match, and scores that are in range" with scenarios {
+  with_example(() => {
+    expect run_command("compare {inputs}") == refused("compare needs --home and --away")
+    expect run_command("compare {live_inputs} --score 9999-0")
+      == refused("--score and --more add up to over 9999 goals")
+  })
+}

@@ -11,3 +11,6 @@ expect_line() {
 
 standings table
 expect_line '  1  Avon     2  2  0  0   3   0  +3    6'
+
+standings compare --home Calder --away Avon
+expect_line 'The old display would be wrong on 3 of 16 scorelines.'

@@ -1,0 +1,51 @@
+// Compares the two tables on each score that the live match might plausibly reach.
+import ./captions
+import ./comparison { Verdict }
+import ./live { LiveMatch }
+import ./ranking { Row }
+import ./rulebook { Rulebook }
+import ./season { Goals, Score }
+
+pub data Outcome {
+  score: Score,
+  home_position: Text,
+  away_position: Text,
+  verdict: Verdict,
+  corrections: List<Correction>,
+}
+
+// A team that the old display would misplace, with the caption for its proper place.
+pub data Correction { old_place: Int, caption: Text }
+
+pub data TooManyGoals {}
+
+// Tries the score `now`, and every score with up to `more` further goals for each team.
+pub fn outcomes(game: LiveMatch, book: Rulebook, now: Score, more: Goals) -> List<Outcome> {
+  most_home = Goals.of(now.home + more) else fail TooManyGoals {}
+  most_away = Goals.of(now.away + more) else fail TooManyGoals {}
+  var found = List<Outcome>()
+  for home in now.home..=most_home {
+    for away in now.away..=most_away { found.push(outcome(game, book, Score { home, away })) }
+  }
+
+  found
+}
+
+fn outcome(game: LiveMatch, book: Rulebook, score: Score) -> Outcome {
+  teams = comparison.placings(game.season_at(score), book)
+  rows = teams.map(team => team.row)
+  Outcome {
+    score,
+    home_position: position_of(game.home, rows),
+    away_position: position_of(game.away, rows),
+    verdict: comparison.verdict(teams),
+    corrections: teams.filter(team => team.is_wrong()).map(team => {
+      Correction { old_place: team.old_place, caption: captions.caption(team.row, rows) }
+    }),
+  }
+}
+
+fn position_of(team: Str, rows: [Row]) -> Text {
+  row = rows.first_where(each => each.totals.team == team) else panic("the table has every team")
+  captions.position(row, rows)
+}

@@ -1,0 +1,22 @@
+import ./samples { played, unplayed, usual_rules }
+
+fn last_match() -> LiveMatch {
+  LiveMatch.find([played("A", 1, 0, "B"), played("B", 1, 0, "C"), unplayed("C", "A")], "C", "A")
+}
+
+test "only the scores that close a circle catch the old display out" {
+  found = outcomes(last_match(), usual_rules, Score { home: 1, away: 0 }, more: 1)
+  expect found.map(each => ("{each.score}", each.home_position, each.verdict)) == [
+    ("1-0", "joint 1st", :splits_level_teams),
+    ("1-1", "3rd", :right),
+    ("2-0", "1st", :out_of_order),
+    ("2-1", "1st", :out_of_order),
+  ]
+  expect found.map(each => each.corrections.size) == [2, 0, 2, 3]
+}
+
+test "the range may reach the highest score, but not pass it" {
+  now = Score { home: 0, away: season.max_goals - 1 }
+  expect outcomes(last_match(), usual_rules, now, more: 1).size == 4
+  expect outcomes(last_match(), usual_rules, now, more: 2) fails TooManyGoals {}
+}
