@@ -9,12 +9,58 @@ pub data Entry { totals: Totals, value: Int }
 // How a rule divides some tied teams. It has an entry for each of them, in their given order.
 pub data Split { rule: Rule, entries: List<Entry> }
 
+pub spec fn is_among(game: Match, tied: [Totals]) -> Bool {
+  tied.any(totals => totals.team == game.home) and tied.any(totals => totals.team == game.away)
+}
+
+// What one of the tied teams has by a rule. A mini-table counts only the matches among them.
+pub spec fn worth(
+  rule: Rule,
+  totals: Totals,
+  tied: [Totals],
+  matches: [Match],
+  book: Rulebook,
+) -> Int {
+  if not rule.is_head_to_head { return season_figure(totals, rule.figure) }
+  matches
+    .filter(game => is_among(game, tied))
+    .sum(game => earned_in(game, totals.team, rule.figure, book))
+}
+
+pub spec fn separates(rule: Rule, tied: [Totals], matches: [Match], book: Rulebook) -> Bool {
+  any other in tied {
+    worth(rule, other, tied, matches, book) != worth(rule, tied[0], tied, matches, book)
+  }
+}
+
+// Points, or else the first of the supplied rules that separates any of the teams.
+pub spec fn deciding_rule(tied: [Totals], matches: [Match], book: Rulebook) -> Rule? {
+  claim if result is some(rule) { separates(rule, tied, matches, book) }
+
+  rules = [Rule.points] + book.tiebreakers
+  at = rules.find_where(rule => separates(rule, tied, matches, book)) else return none
+  rules[at]
+}
+
 // Returns none if no rule separates any of the teams.
 pub fn first_split(tied: [Totals], matches: [Match], book: Rulebook) -> Split? {
+  claim result?.rule == deciding_rule(tied, matches, book)
+  claim if result is some(split) {
+    split.entries.size == tied.size and every at, entry in split.entries {
+      entry.totals == tied[at] and entry.value == worth(split.rule, tied[at], tied, matches, book)
+    }
+  }
+
   if tied.size < 2 { return none }
   mini_league = matches_among(tied, matches)
-  for rule in book.rules() {
+  rules = book.rules()
+  for at, rule in rules {
+    invariant every earlier in 0..at { not separates(rules[earlier], tied, matches, book) }
+
     entries = tied.map(totals => Entry { totals, value: value_by(rule, totals, mini_league, book) })
+    prove every i, entry in entries { entry.value == worth(rule, tied[i], tied, matches, book) }
+    prove entries.any(entry => entry.value != entries[0].value)
+      == separates(rule, tied, matches, book)
     if entries.any(entry => entry.value != entries[0].value) { return Split { rule, entries } }
   }
 
@@ -22,7 +68,10 @@ pub fn first_split(tied: [Totals], matches: [Match], book: Rulebook) -> Split? {
 }
 
 fn matches_among(tied: [Totals], matches: [Match]) -> List<Match> {
+  claim result == matches.filter(game => is_among(game, tied))
+
   names = Set.of(tied.map(totals => totals.team))
+  prove every name: Text { names.has(name) == tied.any(totals => totals.team == name) }
   matches.filter(game => names.has(game.home) and names.has(game.away))
 }
 
@@ -31,7 +80,11 @@ fn value_by(rule: Rule, totals: Totals, mini_league: [Match], book: Rulebook) ->
     return mini_league.sum(game => earned_in(game, totals.team, rule.figure, book))
   }
 
-  match rule.figure {
+  season_figure(totals, rule.figure)
+}
+
+fn season_figure(totals: Totals, figure: Figure) -> Int {
+  match figure {
     :points => totals.points
     :goal_difference => totals.goal_difference()
     :goals_scored => totals.goals_scored
