@@ -64,3 +64,144 @@ proof fn move_to_table(
   require is_permutation(moved + rest, left), is_permutation(ranked, moved)
   claim is_permutation(placed + ranked + rest, tied)
 }
+
+proof fn worth_ignores_order(
+  rule: Rule,
+  team: Totals,
+  tied: [Totals],
+  matches: [Match],
+  shuffled: [Match],
+  book: Rulebook,
+) {
+  require is_permutation(matches, shuffled)
+  claim worth(rule, team, tied, matches, book) == worth(rule, team, tied, shuffled, book)
+
+  permutation_filter(matches, shuffled, game => tiebreak.is_among(game, tied))
+}
+
+proof fn place_is_within_tie(team: Totals, tied: [Totals], matches: [Match], book: Rulebook) {
+  require tied.has(team)
+  claim 0 <= teams_above(team, tied, matches, book) < tied.size
+  decreases tied.size
+
+  rule = deciding_rule(tied, matches, book) else return
+  place_is_within_tie(team, left_with(team, rule, tied, matches, book), matches, book)
+}
+
+// Once a rule has put one team above another, no later mini-table undoes that.
+proof fn better_finishes_above(
+  better: Totals,
+  worse: Totals,
+  rule: Rule,
+  tied: [Totals],
+  matches: [Match],
+  book: Rulebook,
+) {
+  require tied.has(better), tied.has(worse), deciding_rule(tied, matches, book) == rule
+  require worth(rule, better, tied, matches, book) > worth(rule, worse, tied, matches, book)
+  claim teams_above(better, tied, matches, book) < teams_above(worse, tied, matches, book)
+
+  count_above(
+    tied,
+    worth(rule, better, tied, matches, book),
+    worth(rule, worse, tied, matches, book),
+    other => worth(rule, other, tied, matches, book),
+  )
+  place_is_within_tie(better, left_with(better, rule, tied, matches, book), matches, book)
+  place_is_within_tie(worse, left_with(worse, rule, tied, matches, book), matches, book)
+}
+
+proof fn place_is_shared_within_tie(
+  team: Totals,
+  rule: Rule,
+  tied: [Totals],
+  matches: [Match],
+  book: Rulebook,
+) {
+  require tied.has(team), deciding_rule(tied, matches, book) == rule
+  claim sharing_place(team, tied, matches, book)
+    == sharing_place(team, left_with(team, rule, tied, matches, book), matches, book)
+
+  ours = worth(rule, team, tied, matches, book)
+  still_tied = left_with(team, rule, tied, matches, book)
+  prove every other in tied {
+    (teams_above(other, tied, matches, book) == teams_above(team, tied, matches, book))
+      == (worth(rule, other, tied, matches, book) == ours
+        and teams_above(other, still_tied, matches, book)
+          == teams_above(team, still_tied, matches, book))
+  } by {
+    theirs = worth(rule, other, tied, matches, book)
+    if theirs > ours {
+      better_finishes_above(other, team, rule, tied, matches, book)
+    }
+
+    if theirs < ours {
+      better_finishes_above(team, other, rule, tied, matches, book)
+    }
+
+    if theirs == ours { equals_stay_together(other, team, rule, tied, matches, book) }
+  }
+
+  filter_twice(
+    tied,
+    other => teams_above(other, tied, matches, book) == teams_above(team, tied, matches, book),
+    other => worth(rule, other, tied, matches, book) == worth(rule, team, tied, matches, book),
+    other => teams_above(other, still_tied, matches, book)
+      == teams_above(team, still_tied, matches, book),
+  )
+}
+
+proof fn equals_stay_together(
+  first: Totals,
+  second: Totals,
+  rule: Rule,
+  tied: [Totals],
+  matches: [Match],
+  book: Rulebook,
+) {
+  require deciding_rule(tied, matches, book) == rule
+  require worth(rule, first, tied, matches, book) == worth(rule, second, tied, matches, book)
+
+  spec still_tied = left_with(second, rule, tied, matches, book)
+  claim teams_above(first, tied, matches, book) - teams_above(second, tied, matches, book)
+    == teams_above(first, still_tied, matches, book)
+      - teams_above(second, still_tied, matches, book)
+
+  filter_same(
+    tied,
+    other => worth(rule, other, tied, matches, book) == worth(rule, first, tied, matches, book),
+    other => worth(rule, other, tied, matches, book) == worth(rule, second, tied, matches, book),
+  )
+  count_same(
+    tied,
+    other => worth(rule, other, tied, matches, book) > worth(rule, first, tied, matches, book),
+    other => worth(rule, other, tied, matches, book) > worth(rule, second, tied, matches, book),
+  )
+}
+
+proof fn equal_values_divide_alike(
+  team: Totals,
+  tied: [Totals],
+  f: fn(Totals) -> Int,
+  g: fn(Totals) -> Int,
+) {
+  require f(team) == g(team), every other in tied { f(other) == g(other) }
+  claim tied.filter(other => f(other) == f(team)) == tied.filter(other => g(other) == g(team))
+  claim tied.count(other => f(other) > f(team)) == tied.count(other => g(other) > g(team))
+}
+
+proof fn count_above(tied: [Totals], high: Int, low: Int, value_of: fn(Totals) -> Int) {
+  require high > low
+  claim tied.count(team => value_of(team) > high) + tied.filter(team => value_of(team) == high).size
+    <= tied.count(team => value_of(team) > low)
+}
+
+proof fn filter_twice(
+  tied: [Totals],
+  both: fn(Totals) -> Bool,
+  first: fn(Totals) -> Bool,
+  second: fn(Totals) -> Bool,
+) {
+  require every team in tied { both(team) == (first(team) and second(team)) }
+  claim tied.filter(both) == tied.filter(first).filter(second)
+}
