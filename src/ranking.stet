@@ -155,8 +155,6 @@ pub proof fn match_order_is_ignored(
     every other: Totals {
       worth(rule, other, tied, matches, book) == worth(rule, other, tied, shuffled, book)
     }
-  } by {
-    worth_ignores_order(rule, other, tied, matches, shuffled, book)
   }
 
   prove every rule: Rule {
@@ -185,8 +183,6 @@ pub proof fn points_come_first(
 ) {
   require league.has(leader), league.has(chaser), leader.points > chaser.points
   claim teams_above(leader, league, matches, book) < teams_above(chaser, league, matches, book)
-
-  prove separates(:points, league, matches, book)
 
   better_finishes_above(leader, chaser, :points, league, matches, book)
 }

@@ -59,8 +59,6 @@ pub fn first_split(tied: [Totals], matches: [Match], book: Rulebook) -> Split? {
 
     entries = tied.map(totals => Entry { totals, value: value_by(rule, totals, mini_league, book) })
     prove every i, entry in entries { entry.value == worth(rule, tied[i], tied, matches, book) }
-    prove entries.any(entry => entry.value != entries[0].value)
-      == separates(rule, tied, matches, book)
     if entries.any(entry => entry.value != entries[0].value) { return Split { rule, entries } }
   }
 

@@ -23,11 +23,6 @@ proof fn best_and_rest(left: [Entry], best: Int) {
   )
 
   permutation_partition(left, entry => entry.value == best, entry => entry.value < best)
-  permutation_map(
-    left.filter(entry => entry.value == best) + left.filter(entry => entry.value < best),
-    left,
-    entry => entry.totals,
-  )
 }
 
 // Picking entries by their values is the same as picking their teams by `value_of`.
@@ -63,20 +58,6 @@ proof fn move_to_table(
   require is_permutation(placed + left, tied)
   require is_permutation(moved + rest, left), is_permutation(ranked, moved)
   claim is_permutation(placed + ranked + rest, tied)
-}
-
-proof fn worth_ignores_order(
-  rule: Rule,
-  team: Totals,
-  tied: [Totals],
-  matches: [Match],
-  shuffled: [Match],
-  book: Rulebook,
-) {
-  require is_permutation(matches, shuffled)
-  claim worth(rule, team, tied, matches, book) == worth(rule, team, tied, shuffled, book)
-
-  permutation_filter(matches, shuffled, game => tiebreak.is_among(game, tied))
 }
 
 proof fn place_is_within_tie(team: Totals, tied: [Totals], matches: [Match], book: Rulebook) {
