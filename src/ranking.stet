@@ -4,7 +4,7 @@ import ./rulebook { Rule, Rulebook }
 import ./season { Match }
 import ./tiebreak { Entry, Split, deciding_rule, separates, worth }
 
-part proofs/ranking
+part guarantees, proofs/ranking
 
 pub data Row {
   place: Int,  // Level teams share a place, as in 1, 2, 2, 4.
@@ -86,44 +86,11 @@ fn rank(
       row.place == top + teams_above(row.totals, tied, matches, book)
     }
 
-    proof take_best(split.entries, left, ceiling, best)
-    proof best_and_rest(left, best)
-    proof entries_match_teams(
-      split.entries,
-      tied,
-      best,
-      team => worth(split.rule, team, tied, matches, book),
-    )
     still_tied = left.filter(entry => entry.value == best).map(entry => entry.totals)
-    prove every team in still_tied { worth(split.rule, team, tied, matches, book) == best }
-    prove every team in still_tied {
-      left_with(team, split.rule, tied, matches, book) == still_tied
-    }
-
-    prove every team in still_tied {
-      teams_above(team, tied, matches, book)
-        == rows.size + teams_above(team, still_tied, matches, book)
-    }
-
     next_rows = rank(still_tied, matches, book, top + rows.size, splits_so_far)
-    prove every at, row in next_rows {
-      next_rows.map(each => each.totals)[at] == row.totals and still_tied.has(row.totals)
-    }
-
-    prove every row in next_rows {
-      row.place == top + teams_above(row.totals, tied, matches, book)
-    }
-
-    proof move_to_table(
-      rows.map(row => row.totals),
-      teams_of(left),
-      still_tied,
-      next_rows.map(row => row.totals),
-      teams_of(left.filter(entry => entry.value < best)),
-      tied,
-    )
-    prove (rows + next_rows).map(row => row.totals)
-      == rows.map(row => row.totals) + next_rows.map(row => row.totals)
+    proof take_best(split.entries, left, ceiling, best)
+    proof no_team_is_lost(rows, next_rows, left, best, tied)
+    proof places_carry_over(next_rows, top, split, best, tied, matches, book)
     rows.append(next_rows)
     left.retain(entry => entry.value < best)
     spec ceiling = best
@@ -137,84 +104,4 @@ pub fn Row.level_with(self, rows: [Row]) -> List<Text> {
   rows
     .filter(row => row.place == @place and row.totals.team != @totals.team)
     .map(row => row.totals.team)
-}
-
-// Given the same totals, the order of the matches never affects a team's place.
-pub proof fn match_order_is_ignored(
-  team: Totals,
-  tied: [Totals],
-  matches: [Match],
-  shuffled: [Match],
-  book: Rulebook,
-) {
-  require is_permutation(matches, shuffled)
-  claim teams_above(team, tied, matches, book) == teams_above(team, tied, shuffled, book)
-  decreases tied.size
-
-  prove every rule: Rule {
-    every other: Totals {
-      worth(rule, other, tied, matches, book) == worth(rule, other, tied, shuffled, book)
-    }
-  }
-
-  prove every rule: Rule {
-    separates(rule, tied, matches, book) == separates(rule, tied, shuffled, book)
-  }
-
-  prove deciding_rule(tied, matches, book) == deciding_rule(tied, shuffled, book)
-
-  rule = deciding_rule(tied, matches, book) else return
-  equal_values_divide_alike(
-    team,
-    tied,
-    other => worth(rule, other, tied, matches, book),
-    other => worth(rule, other, tied, shuffled, book),
-  )
-  match_order_is_ignored(team, left_with(team, rule, tied, matches, book), matches, shuffled, book)
-}
-
-// No tiebreaker can lift a team level with, or above, one that has more points.
-pub proof fn points_come_first(
-  leader: Totals,
-  chaser: Totals,
-  league: [Totals],
-  matches: [Match],
-  book: Rulebook,
-) {
-  require league.has(leader), league.has(chaser), leader.points > chaser.points
-  claim teams_above(leader, league, matches, book) < teams_above(chaser, league, matches, book)
-
-  better_finishes_above(leader, chaser, :points, league, matches, book)
-}
-
-pub spec fn sharing_place(
-  team: Totals,
-  tied: [Totals],
-  matches: [Match],
-  book: Rulebook,
-) -> [Totals] {
-  tied.filter(
-    other => teams_above(other, tied, matches, book) == teams_above(team, tied, matches, book)
-  )
-}
-
-// No rule separates the teams that share a place.
-pub proof fn level_teams_are_inseparable(
-  team: Totals,
-  tied: [Totals],
-  matches: [Match],
-  book: Rulebook,
-) {
-  require tied.has(team)
-  claim deciding_rule(sharing_place(team, tied, matches, book), matches, book) is none
-  decreases tied.size
-
-  rule = deciding_rule(tied, matches, book) else {
-    prove sharing_place(team, tied, matches, book) == tied
-    return
-  }
-
-  still_tied = left_with(team, rule, tied, matches, book)
-  place_is_shared_within_tie(team, rule, tied, matches, book)
-  level_teams_are_inseparable(team, still_tied, matches, book)
 }

@@ -186,3 +186,66 @@ proof fn filter_twice(
   require every team in tied { both(team) == (first(team) and second(team)) }
   claim tied.filter(both) == tied.filter(first).filter(second)
 }
+
+proof fn no_team_is_lost(rows: [Row], next_rows: [Row], left: [Entry], best: Int, tied: [Totals]) {
+  spec placed = rows.map(row => row.totals)
+  spec ranked = next_rows.map(row => row.totals)
+  spec moved = teams_of(left.filter(entry => entry.value == best))
+  spec rest = teams_of(left.filter(entry => entry.value < best))
+
+  require every entry in left { entry.value <= best }
+  require is_permutation(placed + teams_of(left), tied), is_permutation(ranked, moved)
+
+  claim is_permutation((rows + next_rows).map(row => row.totals) + rest, tied)
+
+  best_and_rest(left, best)
+  move_to_table(placed, teams_of(left), moved, ranked, rest, tied)
+  prove (rows + next_rows).map(row => row.totals) == placed + ranked
+}
+
+// Rows that are rightly placed within one part of a split are rightly placed in the whole tie.
+proof fn places_carry_over(
+  rows: [Row],
+  top: Int,
+  split: Split,
+  best: Int,
+  tied: [Totals],
+  matches: [Match],
+  book: Rulebook,
+) {
+  spec still_tied = teams_of(split.entries.filter(entry => entry.value == best))
+  spec above = split.entries.count(entry => entry.value > best)
+
+  require deciding_rule(tied, matches, book) == split.rule, split.entries.size == tied.size
+  require every at, entry in split.entries {
+    entry.totals == tied[at] and entry.value == worth(split.rule, tied[at], tied, matches, book)
+  }
+
+  require is_permutation(rows.map(row => row.totals), still_tied)
+  require every row in rows {
+    row.place == top + above + teams_above(row.totals, still_tied, matches, book)
+  }
+
+  claim every row in rows {
+    row.place == top + teams_above(row.totals, tied, matches, book)
+  }
+
+  entries_match_teams(
+    split.entries,
+    tied,
+    best,
+    team => worth(split.rule, team, tied, matches, book),
+  )
+  prove every team in still_tied { worth(split.rule, team, tied, matches, book) == best }
+  prove every team in still_tied {
+    left_with(team, split.rule, tied, matches, book) == still_tied
+  }
+
+  prove every team in still_tied {
+    teams_above(team, tied, matches, book) == above + teams_above(team, still_tied, matches, book)
+  }
+
+  prove every at, row in rows {
+    rows.map(each => each.totals)[at] == row.totals and still_tied.has(row.totals)
+  }
+}

@@ -1,0 +1,82 @@
+// What follows from `teams_above`, which `standings` is proved to place every team by.
+part of ranking
+
+// Given the same totals, the order of the matches never affects a team's place.
+pub proof fn match_order_is_ignored(
+  team: Totals,
+  tied: [Totals],
+  matches: [Match],
+  shuffled: [Match],
+  book: Rulebook,
+) {
+  require is_permutation(matches, shuffled)
+  claim teams_above(team, tied, matches, book) == teams_above(team, tied, shuffled, book)
+  decreases tied.size
+
+  prove every rule: Rule {
+    every other: Totals {
+      worth(rule, other, tied, matches, book) == worth(rule, other, tied, shuffled, book)
+    }
+  }
+
+  prove every rule: Rule {
+    separates(rule, tied, matches, book) == separates(rule, tied, shuffled, book)
+  }
+
+  prove deciding_rule(tied, matches, book) == deciding_rule(tied, shuffled, book)
+
+  rule = deciding_rule(tied, matches, book) else return
+  equal_values_divide_alike(
+    team,
+    tied,
+    other => worth(rule, other, tied, matches, book),
+    other => worth(rule, other, tied, shuffled, book),
+  )
+  match_order_is_ignored(team, left_with(team, rule, tied, matches, book), matches, shuffled, book)
+}
+
+// No tiebreaker can lift a team level with, or above, one that has more points.
+pub proof fn points_come_first(
+  leader: Totals,
+  chaser: Totals,
+  league: [Totals],
+  matches: [Match],
+  book: Rulebook,
+) {
+  require league.has(leader), league.has(chaser), leader.points > chaser.points
+  claim teams_above(leader, league, matches, book) < teams_above(chaser, league, matches, book)
+
+  better_finishes_above(leader, chaser, :points, league, matches, book)
+}
+
+pub spec fn sharing_place(
+  team: Totals,
+  tied: [Totals],
+  matches: [Match],
+  book: Rulebook,
+) -> [Totals] {
+  tied.filter(
+    other => teams_above(other, tied, matches, book) == teams_above(team, tied, matches, book)
+  )
+}
+
+// No rule separates the teams that share a place.
+pub proof fn level_teams_are_inseparable(
+  team: Totals,
+  tied: [Totals],
+  matches: [Match],
+  book: Rulebook,
+) {
+  require tied.has(team)
+  claim deciding_rule(sharing_place(team, tied, matches, book), matches, book) is none
+  decreases tied.size
+
+  rule = deciding_rule(tied, matches, book) else {
+    prove sharing_place(team, tied, matches, book) == tied
+    return
+  }
+
+  still_tied = left_with(team, rule, tied, matches, book)
+  place_is_shared_within_tie(team, rule, tied, matches, book)
+  level_teams_are_inseparable(team, still_tied, matches, book)
+}
