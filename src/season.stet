@@ -59,7 +59,9 @@ pub BadLine is Shown {
     reason: Text = match @mistake {
       :blank_name => "a team's name is blank"
       :unprintable_name => "a team's name has a character that can't be shown"
-      :two_spellings(first, second) => "\"{second}\" was spelled \"{first}\" earlier"
+      :two_spellings(first, second) => {
+        "\"{second}\" differs from the earlier \"{first}\" only in case or in hidden characters"
+      }
       :plays_itself => "a team can't play itself"
       :half_a_score => "give both teams' goals, or neither"
     }
@@ -68,14 +70,20 @@ pub BadLine is Shown {
   }
 }
 
-// Remembers how each team was first spelled, so that a slip in case or spacing can't list it twice.
+// Remembers how each team was first spelled, so that a slip in typing or pasting can't list it
+// twice.
 type Spellings { by_key: Map<Text, Text> = Map() }
 
 fn Spellings.check(edit self, cell: Str) -> Text {
   name = unicode.words(cell).join(" ")
-  if name.is_empty() { fail Mistake.blank_name }
+  var visible = ""
+  for c in name.chars {
+    if not unicode.is_default_ignorable(c) { visible.push_char(c) }
+  }
+
+  if visible.is_blank() { fail Mistake.blank_name }
   if name.chars.any(c => c.is_unsafe_to_print()) { fail Mistake.unprintable_name }
-  first = @by_key.get_or_insert(unicode.name_key(name), name)
+  first = @by_key.get_or_insert(unicode.name_key(visible), name)
   if first != name { fail Mistake.two_spellings(first, name) }
   name
 }

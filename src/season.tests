@@ -26,6 +26,15 @@ test "a team can't get in twice by its spelling" {
   }
 }
 
+test "nor by an invisible character, as pasted from a web page" {
+  expect parse("{header}Avon,Brent,1,0\nBrent,Avon\u{200b},,") fails BadLine {
+    line: 3,
+    mistake: :two_spellings(_, _),
+  }
+
+  expect parse("{header}Avon,\u{200b},1,0") fails BadLine { line: 2, mistake: :blank_name }
+}
+
 test "a match that makes no sense is refused" {
   expect parse("{header}Avon,Avon,1,0") fails BadLine { line: 2, mistake: :plays_itself }
   expect parse("{header}Avon, ,1,0") fails BadLine { line: 2, mistake: :blank_name }
