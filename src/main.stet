@@ -43,7 +43,12 @@ type BadInput { message: Text }
 
 fn read_matches(file: cli.File) -> List<Match> {
   text = io.read_text(file.path()) catch e { fail BadInput { message: "{e.unquoted()}" } }
-  season.parse(text) catch e { fail BadInput { message: "{file.text()}: {e}" } }
+  matches = season.parse(text) catch e { fail BadInput { message: "{file.text()}: {e}" } }
+  if matches.is_empty() {
+    fail BadInput { message: "{file.text()}: it lists no matches" }
+  }
+
+  matches
 }
 
 fn read_rules(file: cli.File) -> Rulebook {

@@ -43,6 +43,14 @@ test "a mistake in a file is reported, with where it is" with scenarios {
   })
 }
 
+test "a file with no matches doesn't blank the scoreboard" with scenarios {
+  contents = each("", "junk", "home,away,home_goals,away_goals\n")
+  with_example(() => {
+    write_file("matches.csv", contents)
+    expect run_command("table {inputs}") == refused("matches.csv: it lists no matches")
+  })
+}
+
 test "the live score can make a tie of three" with scenarios {
   expected = """
     As it stands: Calder 3-0 Avon
