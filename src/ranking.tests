@@ -43,6 +43,18 @@ test "with no tiebreakers, teams on the same points are level" {
   expect places(circle(), Rulebook { tiebreakers: [] }) == "1A 1B 1C"
 }
 
+test "Euro 2004, group C, where goals in the mini-table put Italy out" {
+  matches = [
+    played("Denmark", 0, 0, "Italy"),
+    played("Sweden", 5, 0, "Bulgaria"),
+    played("Bulgaria", 0, 2, "Denmark"),
+    played("Italy", 1, 1, "Sweden"),
+    played("Italy", 2, 1, "Bulgaria"),
+    played("Denmark", 2, 2, "Sweden"),
+  ]
+  expect places(matches) == "1Sweden 2Denmark 3Italy 4Bulgaria"
+}
+
 test "no matches make an empty table" { expect places([]) == "" }
 
 fn placed_teams(matches: [Match], book: Rulebook) -> List<(Int, Text)> {
