@@ -15,3 +15,22 @@
 4. Teams are shown as level when no rule separates them, and only then.
 5. The totals are the old module's, and nobody is placed above a team with more points.
 6. A scoreline is marked wrong when the old display would misplace a team, and only then.
+
+## Other rules
+- Level teams are listed in the order of their names' characters, and the next team skips the places
+  that they share, as in 1, =2, =2, 4.
+- The old display can't show teams as level, so any level teams make it wrong. That's reported as
+  "splits level teams", unless it also has teams "out of order".
+- The old display is given the matches in the file's order. So its mistakes can change when the file
+  is reordered, though the proper places can't.
+- A mini-table counts the matches played so far, even if some of the tied teams haven't met yet.
+- A team with no result yet is in the table, with no points. A loss earns nothing, and there are no
+  points deductions.
+- Two teams may meet any number of times, so a repeated line counts as another match.
+- The live match has to be in the file with no score. If it's there more than once, it's the first.
+  `--home` and `--away` may be in any case, and `--score` is 0-0 if it's left out.
+- Extra spaces in a name in the file are dropped. Two names that differ only in case or in hidden
+  characters are refused, as are a team that plays itself, half a score and a file with no matches.
+- A team's goals in a match, and the points for a result, run from 0 to 9999. A draw can't be worth
+  more than a win.
+- A caption names up to four teams in a list, and gives just the count of a longer one.
