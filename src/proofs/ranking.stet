@@ -46,20 +46,6 @@ proof fn entries_match_teams(
   }
 }
 
-// Moving some teams from those that are left to the table neither loses nor repeats any.
-proof fn move_to_table(
-  placed: [Totals],
-  left: [Totals],
-  moved: [Totals],
-  ranked: [Totals],
-  rest: [Totals],
-  tied: [Totals],
-) {
-  require is_permutation(placed + left, tied)
-  require is_permutation(moved + rest, left), is_permutation(ranked, moved)
-  claim is_permutation(placed + ranked + rest, tied)
-}
-
 proof fn place_is_within_tie(team: Totals, tied: [Totals], matches: [Match], book: Rulebook) {
   require tied.has(team)
   claim 0 <= teams_above(team, tied, matches, book) < tied.size
@@ -199,8 +185,6 @@ proof fn no_team_is_lost(rows: [Row], next_rows: [Row], left: [Entry], best: Int
   claim is_permutation((rows + next_rows).map(row => row.totals) + rest, tied)
 
   best_and_rest(left, best)
-  move_to_table(placed, teams_of(left), moved, ranked, rest, tied)
-  prove (rows + next_rows).map(row => row.totals) == placed + ranked
 }
 
 // Rows that are rightly placed within one part of a split are rightly placed in the whole tie.
@@ -236,16 +220,11 @@ proof fn places_carry_over(
     best,
     team => worth(split.rule, team, tied, matches, book),
   )
-  prove every team in still_tied { worth(split.rule, team, tied, matches, book) == best }
   prove every team in still_tied {
     left_with(team, split.rule, tied, matches, book) == still_tied
   }
 
   prove every team in still_tied {
     teams_above(team, tied, matches, book) == above + teams_above(team, still_tied, matches, book)
-  }
-
-  prove every at, row in rows {
-    rows.map(each => each.totals)[at] == row.totals and still_tied.has(row.totals)
   }
 }
