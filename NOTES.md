@@ -28,7 +28,8 @@
   points deductions.
 - Two teams may meet any number of times, so a repeated line counts as another match.
 - The live match has to be in the file with no score. If it's there more than once, it's the first.
-  `--home` and `--away` may be in any case, and `--score` is 0-0 if it's left out.
+  Case, extra spaces and hidden characters don't matter in `--home` and `--away`, and `--score` is
+  0-0 if it's left out.
 - Extra spaces in a name in the file are dropped. Two names that differ only in case or in hidden
   characters are refused, as are a team that plays itself, half a score and a file with no matches.
 - A team's goals in a match, and the points for a result, run from 0 to 9999. A draw can't be worth

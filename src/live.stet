@@ -1,6 +1,5 @@
 // The match that's being played in the stadium.
-import unicode
-import ./season { Match, Score }
+import ./season { Match, Score, team_key }
 
 // One of a season's unplayed matches. It keeps its position among the others, because the old
 // display depends on their order.
@@ -18,8 +17,7 @@ pub table Refusal | message: Str {
 }
 
 fn is_between(game: Match, home: Str, away: Str) -> Bool {
-  unicode.name_key(game.home) == unicode.name_key(home)
-    and unicode.name_key(game.away) == unicode.name_key(away)
+  team_key(game.home) == team_key(home) and team_key(game.away) == team_key(away)
 }
 
 // The match has to be listed with no score, so that a slip can't add a team or count a match twice.

@@ -15,3 +15,9 @@ test "only a match that's still to be played can be live" {
   expect LiveMatch.find(matches, "C", "B") fails :other_way_round
   expect LiveMatch.find(matches, "B", "X") fails :not_listed
 }
+
+test "a name can be typed without the file's hidden characters, or with extra spaces" {
+  (listed, typed) = each(("Av\u{ad}on", "Avon"), ("Avon Town", "Avon  Town"))
+  expect LiveMatch.find([unplayed(listed, "B")], typed, "B").home == listed
+  expect LiveMatch.find([unplayed("B", listed)], "B", typed).away == listed
+}

@@ -70,20 +70,27 @@ pub BadLine is Shown {
   }
 }
 
+// Two names have the same key if they differ only in case, in extra spaces or in hidden characters.
+// The hidden ones go first, since one may stand between two spaces.
+pub fn team_key(name: Str) -> Text {
+  var visible = ""
+  for c in name.chars {
+    if not unicode.is_default_ignorable(c) { visible.push_char(c) }
+  }
+
+  unicode.name_key(unicode.words(visible).join(" "))
+}
+
 // Remembers how each team was first spelled, so that a slip in typing or pasting can't list it
 // twice.
 type Spellings { by_key: Map<Text, Text> = Map() }
 
 fn Spellings.check(edit self, cell: Str) -> Text {
   name = unicode.words(cell).join(" ")
-  var visible = ""
-  for c in name.chars {
-    if not unicode.is_default_ignorable(c) { visible.push_char(c) }
-  }
-
-  if visible.is_blank() { fail Mistake.blank_name }
+  key = team_key(name)
+  if key.is_empty() { fail Mistake.blank_name }
   if name.chars.any(c => c.is_unsafe_to_print()) { fail Mistake.unprintable_name }
-  first = @by_key.get_or_insert(unicode.name_key(visible), name)
+  first = @by_key.get_or_insert(key, name)
   if first != name { fail Mistake.two_spellings(first, name) }
   name
 }

@@ -35,6 +35,41 @@ test "nor by an invisible character, as pasted from a web page" {
   expect parse("{header}Avon,\u{200b},1,0") fails BadLine { line: 2, mistake: :blank_name }
 }
 
+test "nor by one that stands between two spaces" {
+  expect parse("{header}Avon Town,Brent,1,0\nBrent,Avon \u{200b} Town,,") fails BadLine {
+    line: 3,
+    mistake: :two_spellings(_, _),
+  }
+}
+
+type Slip = space | no_break_space | zero_width_space | soft_hyphen
+type Slips = List<Slip> where it.size <= 4
+
+fn pasted(slips: Slips) -> Text {
+  slips
+    .map(slip => match slip {
+      :space => " "
+      :no_break_space => "\u{a0}"
+      :zero_width_space => "\u{200b}"
+      :soft_hyphen => "\u{ad}"
+    })
+    .join("")
+}
+
+test "no mix of spaces and hidden characters makes a second team" (
+  start: Slips,
+  middle: Slips,
+  end: Slips,
+) {
+  name = "{pasted(start)}Avon {pasted(middle)}Town{pasted(end)}"
+  text = "{header}Avon Town,Brent,1,0\nBrent,{name},,"
+  if (start + middle + end).all(slip => slip is :space | :no_break_space) {
+    expect teams(parse(text)).keys() == ["Avon Town", "Brent"]
+  } else {
+    expect parse(text) fails BadLine { line: 3, mistake: :two_spellings(_, _) }
+  }
+}
+
 test "a match that makes no sense is refused" {
   expect parse("{header}Avon,Avon,1,0") fails BadLine { line: 2, mistake: :plays_itself }
   expect parse("{header}Avon, ,1,0") fails BadLine { line: 2, mistake: :blank_name }
