@@ -6,7 +6,7 @@ import system
 import ./display
 import ./forecast
 import ./live { LiveMatch }
-import ./old_display
+import ./old_display { OldModule }
 import ./ranking
 import ./rulebook { Rulebook }
 import ./season { Goals, Match, Score }
@@ -65,6 +65,13 @@ fn find_live_match(options: Options, matches: [Match]) -> LiveMatch? {
 }
 
 fn run(options: Options) -> Text {
+  // No failure of the older module is passed over.
+  claim if succeeds {
+    OldModule.totals never failed
+      and OldModule.order never failed
+      and old_display.check_teams never failed
+  }
+
   matches = read_matches(options.matches)
   book = read_rules(options.rules)
   live_match = find_live_match(options, matches)
@@ -86,6 +93,10 @@ fn report(exit_code: u8, message: Str) -> u8 {
 }
 
 fn main() -> u8 {
+  // It exits with 1, and prints no table, if the older module fails or lists the wrong teams.
+  claim if run failed glue.LibraryError(_) | old_display.WrongTeams(_) { result == 1 }
+  claim before io.with_stdout(_) { run returned _ }
+
   options = cli.read<Options>("standings") catch e { return cli.report(e) }
   output = run(options) catch failure {
     return match failure {

@@ -1,5 +1,6 @@
 // These tests run the real main, and the real Python, on a simulated machine.
 import server/scenarios { CommandResult, run_command, write_file }
+import ./old_display { OldModule, Totals }
 
 const example_matches: [u8] = embed "../example/matches.csv"
 const example_rules: [u8] = embed "../example/rules.json"
@@ -34,6 +35,8 @@ test "the table before kick-off" with scenarios {
 test "a mistake in a file is reported, with where it is" with scenarios {
   with_example(() => {
     expect run_command("table --matches x --rules rules.json")
+      == refused("x: no such file or folder")
+    expect run_command("table --matches matches.csv --rules x")
       == refused("x: no such file or folder")
     write_file("rules.json", `{"draw": 4, "tiebreakers": []}`)
     expect run_command("table {inputs}")
@@ -136,5 +139,43 @@ test "compare needs a live match, and scores that are in range" with scenarios {
     expect run_command("compare {inputs}") == refused("compare needs --home and --away")
     expect run_command("compare {live_inputs} --score 9999-0")
       == refused("--score and --more add up to over 9999 goals")
+  })
+}
+
+fn failed(message: Str) -> CommandResult {
+  CommandResult { exit_code: 1, stderr: "standings: {message}\n" }
+}
+
+test "nothing is shown if the older module's totals fail" with scenarios {
+  command = each("table", "captions", "compare")
+  with_example(() => {
+    OldModule.totals.answer_next(glue.LibraryError { message: "boom" })
+    expect run_command("{command} {live_inputs}") == failed("the older module failed: boom")
+  })
+}
+
+test "nothing is shown if the older module's totals list the wrong teams" with scenarios {
+  command = each("table", "captions", "compare")
+  with_example(() => {
+    OldModule.totals.answer_next(["Avon", "Brent", "Calder"].map(team => Totals { team }))
+    expect run_command("{command} {live_inputs}")
+      == failed("the older module didn't list every team exactly once")
+  })
+}
+
+test "compare shows nothing if the old order fails, even after a scoreline that worked"
+    with scenarios {
+  with_example(() => {
+    OldModule.order.answer_next(["Avon", "Brent", "Calder", "Derwent"])
+    OldModule.order.answer_next(glue.LibraryError { message: "boom" })
+    expect run_command("compare {live_inputs}") == failed("the older module failed: boom")
+  })
+}
+
+test "compare shows nothing if the old order lists the wrong teams" with scenarios {
+  with_example(() => {
+    OldModule.order.answer_next(["Avon", "Brent", "Calder", "Calder"])
+    expect run_command("compare {live_inputs}")
+      == failed("the older module didn't list every team exactly once")
   })
 }

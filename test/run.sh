@@ -14,3 +14,11 @@ expect_line '  1  Avon     2  2  0  0   3   0  +3    6'
 
 standings compare --home Calder --away Avon
 expect_line 'The old display would be wrong on 3 of 16 scorelines.'
+
+# Output that's lost mustn't pass for a finished table.
+if [ -w /dev/full ]; then
+  code=0
+  "$PROGRAM" table --matches matches.csv --rules rules.json > /dev/full 2> out || code=$?
+  test "$code" -eq 1
+  grep -q '^standings: the output is incomplete' out
+fi
