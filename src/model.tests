@@ -44,8 +44,48 @@ fn place(team: Str, everyone: [Text], matches: [Match], book: Rulebook) -> Int {
   above + 1
 }
 
+// In the order that they first appear.
+fn teams_in(matches: [Match]) -> List<Text> {
+  Set.of(matches.flat_map(game => List<Text>() + [game.home, game.away])).keys()
+}
+
 // Each place and its team, from top to bottom.
 pub fn places(matches: [Match], book: Rulebook) -> List<(Int, Text)> {
-  everyone = Set.of(matches.map(game => game.home) + matches.map(game => game.away)).keys()
+  everyone = teams_in(matches)
   everyone.map(team => (place(team, everyone, matches, book), team)).sorted()
+}
+
+pub fn season_total(team: Str, rule: Rule, matches: [Match], book: Rulebook) -> Int {
+  figure(team, teams_in(matches), rule, matches, book)
+}
+
+// The old display's comparison, in which a head-to-head rule sees only these two teams.
+fn beats(team: Text, rival: Text, matches: [Match], book: Rulebook) -> Bool {
+  for rule in [Rule.points] + book.tiebreakers {
+    opponents: List<Text> = if rule.name.starts_with("head_to_head") {
+      [team, rival]
+    } else {
+      teams_in(matches)
+    }
+
+    ours = figure(team, opponents, rule, matches, book)
+    theirs = figure(rival, opponents, rule, matches, book)
+    if ours != theirs { return ours > theirs }
+  }
+
+  false
+}
+
+// The old display's teams from top to bottom. Returns none if its comparisons contradict each
+// other, as in a circle, since the order is then an accident of how Python sorts.
+pub fn old_order(matches: [Match], book: Rulebook) -> List<Text>? {
+  everyone = teams_in(matches)
+  beaten_by = everyone.map(team => everyone.count(rival => beats(rival, team, matches, book)))
+  for i, team in everyone {
+    for j, rival in everyone {
+      if beats(team, rival, matches, book) != (beaten_by[i] < beaten_by[j]) { return none }
+    }
+  }
+
+  everyone.sorted_by(team => everyone.count(rival => beats(rival, team, matches, book)))
 }

@@ -1,4 +1,7 @@
-import ./samples { circle, played, unplayed, usual_rules }
+import ./model
+import ./samples {
+  Game, circle, league_of, played, random_rules, round_robin, unplayed, usual_rules,
+}
 
 const points_only = Rulebook { tiebreakers: [] }
 
@@ -40,6 +43,35 @@ test "totals that lose, repeat or invent a team are refused" {
 test "the old order of a circle depends on which match comes first" {
   expect order(circle(), usual_rules) == ["A", "B", "C"]
   expect order(circle().reversed(), usual_rules) == ["C", "A", "B"]
+}
+
+test "the old order goes by the supplied points" {
+  // A has a win, and B has two draws.
+  matches = [played("A", 1, 0, "C"), played("B", 0, 0, "C"), played("B", 0, 0, "D")]
+  (win, draw, leader) = each((3, 1, "A"), (1, 1, "B"), (3, 2, "B"), (5, 2, "A"))
+  expect order(matches, Rulebook { win, draw, tiebreakers: [] })[0] == leader
+}
+
+// Returns false if the league has a circle, where all that's certain is that points come first.
+fn check_old_order(matches: [Match], book: Rulebook) -> Bool {
+  shown = order(matches, book)
+  expect shown.map(team => -model.season_total(team, :points, matches, book)).is_sorted()
+  expected = model.old_order(matches, book) else return false
+  expect shown == expected
+  true
+}
+
+test "any league's old order matches the model" (games: List<Game>, book: Rulebook) {
+  _ = check_old_order(league_of(games), book)
+}
+
+test "close-run leagues' old orders match the model" {
+  var without_circles = 0
+  for seed in 0..300 {
+    without_circles += Int(check_old_order(round_robin(u64(seed)), random_rules(u64(seed + 1000))))
+  }
+
+  expect 200 <= without_circles < 300
 }
 
 test "an old order that loses a team is refused" {

@@ -1,6 +1,6 @@
 // Helpers that several modules' tests share.
 import random
-import ./rulebook { Rulebook }
+import ./rulebook { Rule, Rulebook }
 import ./season { Goals, Match, Score }
 
 pub fn played(home: Str, home_goals: Goals, away_goals: Goals, away: Str) -> Match {
@@ -47,4 +47,12 @@ pub fn round_robin(seed: u64) -> List<Match> {
   }
 
   matches
+}
+
+// Up to three tiebreakers, and few enough points that different records often earn the same.
+pub fn random_rules(seed: u64) -> Rulebook {
+  var rng = random.new(seed), tiebreakers = List<Rule>()
+  for _ in 0..rng.below(4) { tiebreakers.push(Rule.all[rng.below(Rule.all.size)]) }
+  win = 1 + rng.below(4)
+  Rulebook { win, draw: rng.below(win + 1), tiebreakers }
 }
