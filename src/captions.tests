@@ -24,6 +24,15 @@ test "the middle of a tie names both sides" {
       + "On goal difference in a mini-table of 3, B (+1) are behind C (+2) but ahead of A (-3)."
 }
 
+test "rivals are listed from best to worst, on both sides" {
+  // Each of these beat Z, by margins that follow neither the names nor the order of the matches.
+  margins = [("A", 2), ("B", 4), ("C", 3), ("D", 5), ("E", 1)]
+  matches = margins.map(((team, goals)) => played(team, goals, 0, "Z"))
+  expect captions_for(matches)[2]
+    == "C are 3rd with 3 points. On overall goal difference, "
+      + "C (+3) are behind D (+5) and B (+4) but ahead of A (+2) and E (+1)."
+}
+
 test "each mini-table gets a sentence" {
   matches = [played("A", 2, 0, "B"), played("B", 6, 3, "C"), played("C", 1, 0, "A")]
   expect captions_for(matches)[1]

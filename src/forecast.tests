@@ -20,3 +20,11 @@ test "the range may reach the highest score, but not pass it" {
   expect outcomes(last_match(), usual_rules, now, more: 1).size == 4
   expect outcomes(last_match(), usual_rules, now, more: 2) fails TooManyGoals {}
 }
+
+test "a level team has the shared place, whether it's at home or away" {
+  (home, away) = each(("A", "B"), ("B", "A"))
+  game = LiveMatch.find([unplayed(home, away)], home, away)
+  found = outcomes(game, usual_rules, Score { home: 0, away: 0 }, more: 1)
+  expect found.map(each => (each.home_position, each.away_position))
+    == [("joint 1st", "joint 1st"), ("2nd", "1st"), ("1st", "2nd"), ("joint 1st", "joint 1st")]
+}
