@@ -14,19 +14,11 @@ test "the old display can't show teams as level" {
 
 test "the verdict matches the model" (games: List<Game>, book: Rulebook) {
   matches = league_of(games)
-  proper = Map.of(model.places(matches, book), ((place, team)) => (team, place))
-  var expected = Verdict.right
 
   // The model has no order for a circle, so only then is it taken from the older module.
   old_order = model.old_order(matches, book) else old_display.order(matches, book)
-  shown = old_order.map(team => proper.get(team) else panic("it's a team"))
-  for at, place in shown {
-    if shown[..at].any(higher => higher > place) { expected = :out_of_order }
-    if place != at + 1 and expected is :right { expected = :splits_level_teams }
-  }
-
   teams = placings(matches, book)
-  expect verdict(teams) == expected
+  expect verdict(teams) == model.verdict(old_order, matches, book)
   expect teams.all(team => old_order[team.old_place - 1] == team.row.totals.team)
 }
 

@@ -1,6 +1,10 @@
 // These tests run the real main, and the real Python, on a simulated machine.
+import json
+import random
 import server/scenarios { CommandResult, run_command, write_file }
+import ./model
 import ./old_display { OldModule, Totals }
+import ./samples { FewGoals, played, random_rules, round_robin }
 
 const example_matches: [u8] = embed "../example/matches.csv"
 const example_rules: [u8] = embed "../example/rules.json"
@@ -177,5 +181,143 @@ test "compare shows nothing if the old order lists the wrong teams" with scenari
     OldModule.order.answer_next(["Avon", "Brent", "Calder", "Calder"])
     expect run_command("compare {live_inputs}")
       == failed("the older module didn't list every team exactly once")
+  })
+}
+
+// A league, its rules, and which of its matches is the live one.
+data MatchDay { matches: List<Match>, book: Rulebook, live_at: Int }
+
+fn match_day(seed: u64) -> MatchDay {
+  var rng = random.new(seed), matches = round_robin(seed)
+  rng.shuffle(edit matches)
+  live_at = rng.below(matches.size)
+  for at, edit game in matches {
+    if at == live_at or rng.below(4) == 0 { game.score = none }
+  }
+
+  MatchDay { matches, book: random_rules(seed +% 1), live_at }
+}
+
+fn MatchDay.ending(self, home_goals: Goals, away_goals: Goals) -> List<Match> {
+  var matches = copy @matches
+  matches[@live_at].score = Score { home: home_goals, away: away_goals }
+  matches
+}
+
+// The lines that a command prints below its heading. Each has one space between its columns, and is
+// cut off after its first sentence.
+fn MatchDay.lines_printed(self, command: Str) -> List<Text> {
+  var csv = "home,away,home_goals,away_goals\n"
+  for game in @matches {
+    goals = game.score.map(score => "{score.home},{score.away}") else ","
+    csv.add("{game.home},{game.away},{goals}\n")
+  }
+
+  write_file("matches.csv", csv)
+  write_file("rules.json", json.encode(@book))
+  game = @matches[@live_at]
+  result = run_command("{command} {inputs} --home {game.home} --away {game.away}")
+  expect result.exit_code == 0 and result.stderr == ""
+  result.stdout.lines()[1..]
+    .filter(line => not line.is_empty())
+    .map(line => { line.cut('.').0.words().list().join(" ") })
+}
+
+const ordinals: List<Text> = ["1st", "2nd", "3rd", "4th", "5th"]
+
+fn is_shared(place: Int, places: [(Int, Text)]) -> Bool {
+  places.count(((other, _)) => other == place) > 1
+}
+
+fn position_in(places: [(Int, Text)], team: Str) -> Text {
+  (place, _) = places.first_where(((_, other)) => other == team) else panic("it's a team")
+  if is_shared(place, places) { "joint {ordinals[place - 1]}" } else { ordinals[place - 1] }
+}
+
+fn first_sentence(team: Str, matches: [Match], book: Rulebook) -> Text {
+  points = model.season_total(team, :points, matches, book).with_noun("point", "points")
+  "{team} are {position_in(model.places(matches, book), team)} with {points}"
+}
+
+test "table and captions print what the model says" (
+  seed: u64,
+  home_goals: FewGoals,
+  away_goals: FewGoals,
+) with scenarios {
+  day = match_day(seed)
+  matches = day.ending(home_goals, away_goals)
+  places = model.places(matches, day.book)
+  rows = places.map(((place, team)) => {
+    mark = if is_shared(place, places) { "=" } else { "" }
+    "{mark}{place} {team} {model.record(team, matches, day.book)}"
+  })
+
+  scenarios.run(main, autostart: false, () => {
+    expect day.lines_printed("table --score {home_goals}-{away_goals}")[1..] == rows
+    expect day.lines_printed("captions --score {home_goals}-{away_goals}")
+      == places.map(((_, team)) => first_sentence(team, matches, day.book))
+  })
+}
+
+fn MatchDay.expected_comparison(self, now: Score, more: Int) -> List<Text> {
+  Match { home, away, .. } = @matches[@live_at]
+  var lines: List<Text> = ["Score {home} {away} Old display"], corrections = List<Text>(), wrong = 0
+  for home_goals in now.home..=now.home + more {
+    for away_goals in now.away..=now.away + more {
+      score = "{home_goals}-{away_goals}"
+      matches = @ending(home_goals, away_goals)
+      places = model.places(matches, @book)
+      shown = model.old_order(matches, @book) else old_display.order(matches, @book)
+      verdict = model.verdict(shown, matches, @book)
+      lines.push("{score} {position_in(places, home)} {position_in(places, away)} {verdict.label}")
+      if verdict is :right { continue }
+      wrong += 1
+      corrections.push("{home} {score} {away}")
+      for (place, team) in places {
+        at = shown.find(team) else panic("it's a team")
+        if at + 1 != place {
+          corrections.push("Shown {ordinals[at]}, but {first_sentence(team, matches, @book)}")
+        }
+      }
+    }
+  }
+
+  tried = (lines.size - 1).with_noun("scoreline", "scorelines")
+  lines.push("The old display would be wrong on {wrong} of {tried}")
+  lines + corrections
+}
+
+test "compare prints what the model says" (
+  seed: u64,
+  home_goals: FewGoals,
+  away_goals: FewGoals,
+  more: FewGoals,
+) with scenarios {
+  day = match_day(seed)
+  now = Score { home: home_goals, away: away_goals }
+  expected = day.expected_comparison(now, more)
+  scenarios.run(main, autostart: false, () => {
+    expect day.lines_printed("compare --score {now} --more {more}") == expected
+  })
+}
+
+test "compare goes by the supplied points" with scenarios {
+  // Brent's two draws put them first only if a draw is worth more than half of a win.
+  matches = """
+    home,away,home_goals,away_goals
+    Avon,Calder,1,0
+    Brent,Calder,0,0
+    Brent,Derwent,,
+    """
+  (points, line) = each(
+    (`"win": 3, "draw": 1`, "0-0    2nd    3rd      right"),
+    (`"win": 3, "draw": 2`, "0-0    1st    3rd      right"),
+    (`"win": 1, "draw": 1`, "0-0    1st    3rd      right"),
+  )
+  with_example(() => {
+    write_file("matches.csv", matches)
+    write_file("rules.json", "\{{points}, \"tiebreakers\": [\"goal_difference\"]}")
+    result = run_command("compare {inputs} --home Brent --away Derwent --more 0")
+    expect result.stdout.lines()[3] == line
   })
 }

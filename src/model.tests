@@ -1,5 +1,6 @@
 // A slow, plain league table, written from SPEC.md. It calls nothing of the program's, and adds up
 // its own totals, so it checks the Python too.
+import ./comparison { Verdict }
 import ./rulebook { Rule, Rulebook }
 import ./season { Match }
 
@@ -88,4 +89,34 @@ pub fn old_order(matches: [Match], book: Rulebook) -> List<Text>? {
   }
 
   everyone.sorted_by(team => everyone.count(rival => beats(rival, team, matches, book)))
+}
+
+pub fn verdict(shown: [Text], matches: [Match], book: Rulebook) -> Verdict {
+  proper = shown.map(team => place(team, teams_in(matches), matches, book))
+  var found = Verdict.right
+  for at, ours in proper {
+    if proper[..at].any(higher => higher > ours) { return :out_of_order }
+    if ours != at + 1 { found = :splits_level_teams }
+  }
+
+  found
+}
+
+// A team's row of the table from P to Pts, with one space between columns.
+pub fn record(team: Str, matches: [Match], book: Rulebook) -> Text {
+  var wins = 0, draws = 0, losses = 0, scored = 0, conceded = 0
+  for game in matches.filter(each => each.home == team or each.away == team) {
+    score = game.score else continue
+    ours = if game.home == team { score.home } else { score.away }
+    theirs = score.home + score.away - ours
+    wins += Int(ours > theirs)
+    draws += Int(ours == theirs)
+    losses += Int(ours < theirs)
+    scored += ours
+    conceded += theirs
+  }
+
+  sign = if scored > conceded { "+" } else { "" }
+  "{wins + draws + losses} {wins} {draws} {losses} {scored} {conceded} "
+    + "{sign}{scored - conceded} {wins * book.win + draws * book.draw}"
 }
