@@ -1,4 +1,4 @@
-// What follows from `teams_above`, which `standings` is proved to place every team by.
+// What follows from `teams_above` and `is_numbered_from`, which `standings` is proved to go by.
 part of ranking
 
 // Given the same totals, the order of the matches never affects a team's place.
@@ -79,4 +79,35 @@ pub proof fn level_teams_are_inseparable(
   still_tied = left_with(team, rule, tied, matches, book)
   place_is_shared_within_tie(team, rule, tied, matches, book)
   level_teams_are_inseparable(team, still_tied, matches, book)
+}
+
+// No team is listed above one that has a better place.
+pub proof fn rows_run_from_top_to_bottom(rows: [Row], upper: Int, lower: Int) {
+  require is_numbered_from(1, rows), 0 <= upper <= lower < rows.size
+  claim rows[upper].place <= rows[lower].place
+  decreases lower
+
+  if upper < lower {
+    place_is_at_most_row_number(rows, lower - 1)
+    rows_run_from_top_to_bottom(rows, upper, lower - 1)
+  }
+}
+
+// A team is 4th exactly when three teams have better places, whether or not those are level.
+pub proof fn place_counts_better_teams(rows: [Row], at: Int) {
+  require is_numbered_from(1, rows), 0 <= at < rows.size
+  claim rows[at].place == 1 + rows.count(other => other.place < rows[at].place)
+  decreases at
+
+  if at > 0 and rows[at].place == rows[at - 1].place {
+    place_counts_better_teams(rows, at - 1)
+    return
+  }
+
+  prove every i in 0..at { rows[i].place <= at } by { place_is_at_most_row_number(rows, i) }
+  prove every i in at..rows.size { rows[i].place > at } by {
+    rows_run_from_top_to_bottom(rows, at, i)
+  }
+
+  count_join(rows[..at], rows[at..], other => other.place < rows[at].place)
 }

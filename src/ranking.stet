@@ -36,6 +36,13 @@ pub spec fn teams_above(team: Totals, tied: [Totals], matches: [Match], book: Ru
   ) + teams_above(team, left_with(team, rule, tied, matches, book), matches, book)
 }
 
+// Each row has the next place in turn, or shares that of the row above, as in 1, 2, 2, 4.
+pub spec fn is_numbered_from(top: Int, rows: [Row]) -> Bool {
+  every at, row in rows {
+    row.place == top + at or (at > 0 and row.place == rows[at - 1].place)
+  }
+}
+
 // The table from top to bottom.
 pub fn standings(matches: [Match], book: Rulebook) -> List<Row> {
   // Every team appears exactly once.
@@ -51,6 +58,8 @@ pub fn standings(matches: [Match], book: Rulebook) -> List<Row> {
       }
     }
   }
+
+  claim if succeeds { is_numbered_from(1, result) }
 
   totals = old_display.totals(matches, book)
   rows = rank(totals, matches, book, top: 1, splits: [])
@@ -72,6 +81,8 @@ fn rank(
     row.place == top + teams_above(row.totals, tied, matches, book)
   }
 
+  claim is_numbered_from(top, result)
+
   split = tiebreak.first_split(tied, matches, book)
     else return tied.map(totals => Row { place: top, totals, splits })
 
@@ -86,11 +97,14 @@ fn rank(
       row.place == top + teams_above(row.totals, tied, matches, book)
     }
 
+    invariant is_numbered_from(top, rows)
+
     still_tied = left.filter(entry => entry.value == best).map(entry => entry.totals)
     next_rows = rank(still_tied, matches, book, top + rows.size, splits_so_far)
     proof take_best(split.entries, left, ceiling, best)
     proof no_team_is_lost(rows, next_rows, left, best, tied)
     proof places_carry_over(next_rows, top, split, best, tied, matches, book)
+    proof numbering_carries_on(top, rows, next_rows)
     rows.append(next_rows)
     left.retain(entry => entry.value < best)
     spec ceiling = best

@@ -228,3 +228,16 @@ proof fn places_carry_over(
     teams_above(team, tied, matches, book) == above + teams_above(team, still_tied, matches, book)
   }
 }
+
+proof fn numbering_carries_on(top: Int, rows: [Row], next_rows: [Row]) {
+  require is_numbered_from(top, rows), is_numbered_from(top + rows.size, next_rows)
+  claim is_numbered_from(top, rows + next_rows)
+}
+
+proof fn place_is_at_most_row_number(rows: [Row], at: Int) {
+  require is_numbered_from(1, rows), 0 <= at < rows.size
+  claim 1 <= rows[at].place <= at + 1
+  decreases at
+
+  if at > 0 { place_is_at_most_row_number(rows, at - 1) }
+}
