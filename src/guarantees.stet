@@ -35,6 +35,40 @@ pub proof fn match_order_is_ignored(
   match_order_is_ignored(team, left_with(team, rule, tied, matches, book), matches, shuffled, book)
 }
 
+// Nor does the order of the totals, which the older module lists as the teams come in the matches.
+pub proof fn team_order_is_ignored(
+  team: Totals,
+  tied: [Totals],
+  relisted: [Totals],
+  matches: [Match],
+  book: Rulebook,
+) {
+  require is_permutation(tied, relisted)
+  claim teams_above(team, tied, matches, book) == teams_above(team, relisted, matches, book)
+  decreases tied.size
+
+  same_teams_have_same_rule(tied, relisted, matches, book)
+  rule = deciding_rule(tied, matches, book) else return
+  equal_values_divide_alike(
+    team,
+    relisted,
+    other => worth(rule, other, tied, matches, book),
+    other => worth(rule, other, relisted, matches, book),
+  )
+  permutation_filter(
+    tied,
+    relisted,
+    other => worth(rule, other, tied, matches, book) == worth(rule, team, tied, matches, book),
+  )
+  team_order_is_ignored(
+    team,
+    left_with(team, rule, tied, matches, book),
+    left_with(team, rule, relisted, matches, book),
+    matches,
+    book,
+  )
+}
+
 // No tiebreaker can lift a team level with, or above, one that has more points.
 pub proof fn points_come_first(
   leader: Totals,

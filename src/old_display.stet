@@ -40,6 +40,12 @@ pub fn totals(matches: [Match], book: Rulebook) -> List<Totals> {
     is_permutation(result.map(each => each.team), season.teams(matches).keys())
   }
 
+  claim if succeeds {
+    any OldModule.totals(given, rules) returned listed {
+      given == matches and rules == book and is_permutation(result, listed)
+    }
+  }
+
   by_name = OldModule.totals(matches, book).sorted_by(each => each.team[..])
   check_teams(by_name.map(each => each.team), matches)
   by_name

@@ -1,8 +1,8 @@
 // Puts the whole league in order, by splitting each tie until no rule divides what's left.
-import ./old_display { Totals }
+import ./old_display { OldModule, Totals }
 import ./rulebook { Rule, Rulebook }
 import ./season { Match }
-import ./tiebreak { Entry, Split, deciding_rule, separates, worth }
+import ./tiebreak { Entry, Split, deciding_rule, is_among, separates, worth }
 
 part guarantees, proofs/ranking
 
@@ -36,6 +36,13 @@ pub spec fn teams_above(team: Totals, tied: [Totals], matches: [Match], book: Ru
   ) + teams_above(team, left_with(team, rule, tied, matches, book), matches, book)
 }
 
+// The rows have the league's totals, and each team has the place that the rules give it.
+pub spec fn is_table_of(rows: [Row], league: [Totals], matches: [Match], book: Rulebook) -> Bool {
+  is_permutation(rows.map(row => row.totals), league) and every row in rows {
+    row.place == 1 + teams_above(row.totals, league, matches, book)
+  }
+}
+
 // Each row has the next place in turn, or shares that of the row above, as in 1, 2, 2, 4.
 pub spec fn is_numbered_from(top: Int, rows: [Row]) -> Bool {
   every at, row in rows {
@@ -50,12 +57,10 @@ pub fn standings(matches: [Match], book: Rulebook) -> List<Row> {
     is_permutation(result.map(row => row.totals.team), season.teams(matches).keys())
   }
 
-  // The table has the older module's totals, and each team has the place that the rules give it.
+  // The totals are the older module's, for these matches and these rules.
   claim if succeeds {
-    any old_display.totals(_, _) returned league {
-      is_permutation(result.map(row => row.totals), league) and every row in result {
-        row.place == 1 + teams_above(row.totals, league, matches, book)
-      }
+    any OldModule.totals(given, rules) returned league {
+      given == matches and rules == book and is_table_of(result, league, matches, book)
     }
   }
 
@@ -65,6 +70,12 @@ pub fn standings(matches: [Match], book: Rulebook) -> List<Row> {
   rows = rank(totals, matches, book, top: 1, splits: [])
   proof permutation_map(rows.map(row => row.totals), totals, each => each.team)
   prove rows.map(row => row.totals).map(each => each.team) == rows.map(row => row.totals.team)
+  prove every league: List<Totals> {
+    if is_permutation(totals, league) { is_table_of(rows, league, matches, book) }
+  } by {
+    same_table_in_any_order(rows, totals, league, matches, book)
+  }
+
   rows
 }
 

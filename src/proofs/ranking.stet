@@ -241,3 +241,50 @@ proof fn place_is_at_most_row_number(rows: [Row], at: Int) {
 
   if at > 0 { place_is_at_most_row_number(rows, at - 1) }
 }
+
+proof fn same_teams_have_same_rule(
+  tied: [Totals],
+  relisted: [Totals],
+  matches: [Match],
+  book: Rulebook,
+) {
+  require is_permutation(tied, relisted)
+  claim every rule: Rule {
+    every team: Totals {
+      worth(rule, team, tied, matches, book) == worth(rule, team, relisted, matches, book)
+    }
+  }
+
+  claim deciding_rule(tied, matches, book) == deciding_rule(relisted, matches, book)
+
+  prove every game in matches { is_among(game, tied) == is_among(game, relisted) }
+
+  filter_same(matches, game => is_among(game, tied), game => is_among(game, relisted))
+  prove every rule: Rule {
+    every team: Totals {
+      worth(rule, team, tied, matches, book) == worth(rule, team, relisted, matches, book)
+    }
+  }
+
+  prove every rule: Rule {
+    separates(rule, tied, matches, book) == separates(rule, relisted, matches, book)
+  }
+}
+
+proof fn same_table_in_any_order(
+  rows: [Row],
+  league: [Totals],
+  relisted: [Totals],
+  matches: [Match],
+  book: Rulebook,
+) {
+  require is_table_of(rows, league, matches, book), is_permutation(league, relisted)
+  claim is_table_of(rows, relisted, matches, book)
+
+  prove every row in rows {
+    teams_above(row.totals, league, matches, book)
+      == teams_above(row.totals, relisted, matches, book)
+  } by {
+    team_order_is_ignored(row.totals, league, relisted, matches, book)
+  }
+}
