@@ -10,6 +10,14 @@ pub type LiveMatch {
   later: List<Match>,
 }
 
+// The season's matches as the file lists them, with no score for this one.
+pub spec fn LiveMatch.listed(self) -> [Match] {
+  @earlier + [Match { home: @home, away: @away, score: none }] + @later
+}
+
+// Its index among them.
+pub spec fn LiveMatch.index(self) -> Int { @earlier.size }
+
 pub table Refusal | message: Str {
   already_played  | "already has a score in the file of matches"
   other_way_round | "is listed with home and away the other way round"
@@ -22,6 +30,13 @@ fn is_between(game: Match, home: Str, away: Str) -> Bool {
 
 // The match has to be listed with no score, so that a slip can't add a team or count a match twice.
 pub fn LiveMatch.find(matches: [Match], home: Str, away: Str) -> LiveMatch {
+  spec first_unplayed =
+    matches.find_where(game => game.score is none and is_between(game, home, away))
+  claim succeeds == (first_unplayed is not none)
+  claim if succeeds {
+    result.listed() == matches and result.index() == first_unplayed
+  }
+
   at = matches.find_where(game => game.score is none and is_between(game, home, away)) else {
     if matches.any(game => is_between(game, home, away)) { fail Refusal.already_played }
     if matches.any(game => is_between(game, away, home)) { fail Refusal.other_way_round }
@@ -34,6 +49,9 @@ pub fn LiveMatch.find(matches: [Match], home: Str, away: Str) -> LiveMatch {
 
 // The season's matches, if this one ended with `score`.
 pub fn LiveMatch.season_at(self, score: Score) -> List<Match> {
+  // The score goes into this match, and every other match stays as and where it was.
+  claim result == @listed().with_item_at(@index(), Match { ..@listed()[@index()], score })
+
   @earlier + [Match { home: @home, away: @away, score }] + @later
 }
 
