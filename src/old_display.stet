@@ -29,8 +29,12 @@ pub data WrongTeams {}
 
 fn check_teams(listed: [Text], matches: [Match]) {
   claim if succeeds { is_permutation(listed, season.teams(matches).keys()) }
+  claim if succeeds { listed.all_distinct(team => team) }
 
-  if listed.sorted() != season.teams(matches).keys().sorted() { fail WrongTeams {} }
+  teams = season.teams(matches).keys()
+  prove teams.all_distinct(team => team)
+  proof permutation_distinct(listed, teams, team => team)
+  if listed.sorted() != teams.sorted() { fail WrongTeams {} }
 }
 
 // The older module's totals. It lists the teams as they come in the matches, so they're sorted by
@@ -38,6 +42,7 @@ fn check_teams(listed: [Text], matches: [Match]) {
 pub fn totals(matches: [Match], book: Rulebook) -> List<Totals> {
   claim if succeeds {
     is_permutation(result.map(each => each.team), season.teams(matches).keys())
+      and result.all_distinct(each => each.team)
   }
 
   claim if succeeds {

@@ -57,6 +57,8 @@ pub fn standings(matches: [Match], book: Rulebook) -> List<Row> {
     is_permutation(result.map(row => row.totals.team), season.teams(matches).keys())
   }
 
+  claim if succeeds { result.all_distinct(row => row.totals.team) }
+
   // The totals are the older module's, for these matches and these rules.
   claim if succeeds {
     any OldModule.totals(given, rules) returned league {
@@ -70,6 +72,7 @@ pub fn standings(matches: [Match], book: Rulebook) -> List<Row> {
   rows = rank(totals, matches, book, top: 1, splits: [])
   proof permutation_map(rows.map(row => row.totals), totals, each => each.team)
   prove rows.map(row => row.totals).map(each => each.team) == rows.map(row => row.totals.team)
+  proof permutation_distinct(rows.map(row => row.totals), totals, each => each.team)
   prove every league: List<Totals> {
     if is_permutation(totals, league) { is_table_of(rows, league, matches, book) }
   } by {
