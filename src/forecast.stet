@@ -21,17 +21,42 @@ pub data TooManyGoals {}
 
 // Tries the score `now`, and every score with up to `more` further goals for each team.
 pub fn outcomes(game: LiveMatch, book: Rulebook, now: Score, more: Goals) -> List<Outcome> {
+  // Each score in the range is tried once, and no other is.
+  claim if succeeds {
+    every score: Score {
+      result.count(each => each.score == score)
+        == Int(0 <= score.home - now.home <= more and 0 <= score.away - now.away <= more)
+    }
+  }
+
+  claim if fails TooManyGoals(_) { max(now.home, now.away) + more > season.max_goals }
+
   most_home = Goals.of(now.home + more) else fail TooManyGoals {}
   most_away = Goals.of(now.away + more) else fail TooManyGoals {}
   var found = List<Outcome>()
   for home in now.home..=most_home {
-    for away in now.away..=most_away { found.push(outcome(game, book, Score { home, away })) }
+    invariant every score: Score {
+      found.count(each => each.score == score)
+        == Int(now.home <= score.home < home and now.away <= score.away <= most_away)
+    }
+
+    for away in now.away..=most_away {
+      invariant every score: Score {
+        found.count(each => each.score == score)
+          == Int(now.home <= score.home < home and now.away <= score.away <= most_away)
+            + Int(score.home == home and now.away <= score.away < away)
+      }
+
+      found.push(outcome(game, book, Score { home, away }))
+    }
   }
 
   found
 }
 
 fn outcome(game: LiveMatch, book: Rulebook, score: Score) -> Outcome {
+  claim if succeeds { result.score == score }
+
   teams = comparison.placings(game.season_at(score), book)
   rows = teams.map(team => team.row)
   Outcome {
