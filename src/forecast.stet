@@ -1,6 +1,6 @@
 // Compares the two tables on each score that the live match might plausibly reach.
 import ./captions
-import ./comparison { Verdict }
+import ./comparison { Placing, Verdict }
 import ./live { LiveMatch }
 import ./ranking { Row }
 import ./rulebook { Rulebook }
@@ -19,6 +19,22 @@ pub data Correction { old_place: Int, caption: Text }
 
 pub data TooManyGoals {}
 
+// The outcome is marked right just when every team's two places agree, and it has a correction for
+// each team whose places don't.
+pub spec fn is_report_of(outcome: Outcome, teams: [Placing]) -> Bool {
+  misplaced = teams.filter(team => team.old_place != team.row.place)
+  outcome.verdict == comparison.verdict(teams)
+    and (outcome.verdict is :right) == (misplaced.size == 0)
+    and outcome.corrections.map(each => each.old_place) == misplaced.map(team => team.old_place)
+}
+
+// The outcome reports the placings for its own score, under these rules.
+pub spec fn was_judged(outcome: Outcome, game: LiveMatch, book: Rulebook) -> Bool {
+  any comparison.placings(matches, rules) returned teams {
+    matches == game.listed_with(outcome.score) and rules == book and is_report_of(outcome, teams)
+  }
+}
+
 // Tries the score `now`, and every score with up to `more` further goals for each team.
 pub fn outcomes(game: LiveMatch, book: Rulebook, now: Score, more: Goals) -> List<Outcome> {
   // Each score in the range is tried once, and no other is.
@@ -27,6 +43,10 @@ pub fn outcomes(game: LiveMatch, book: Rulebook, now: Score, more: Goals) -> Lis
       result.count(each => each.score == score)
         == Int(0 <= score.home - now.home <= more and 0 <= score.away - now.away <= more)
     }
+  }
+
+  claim if succeeds {
+    every each in result { was_judged(each, game, book) }
   }
 
   claim if fails TooManyGoals(_) { max(now.home, now.away) + more > season.max_goals }
@@ -40,12 +60,16 @@ pub fn outcomes(game: LiveMatch, book: Rulebook, now: Score, more: Goals) -> Lis
         == Int(now.home <= score.home < home and now.away <= score.away <= most_away)
     }
 
+    invariant every each in found { was_judged(each, game, book) }
+
     for away in now.away..=most_away {
       invariant every score: Score {
         found.count(each => each.score == score)
           == Int(now.home <= score.home < home and now.away <= score.away <= most_away)
             + Int(score.home == home and now.away <= score.away < away)
       }
+
+      invariant every each in found { was_judged(each, game, book) }
 
       found.push(outcome(game, book, Score { home, away }))
     }
@@ -55,7 +79,7 @@ pub fn outcomes(game: LiveMatch, book: Rulebook, now: Score, more: Goals) -> Lis
 }
 
 fn outcome(game: LiveMatch, book: Rulebook, score: Score) -> Outcome {
-  claim if succeeds { result.score == score }
+  claim if succeeds { result.score == score and was_judged(result, game, book) }
 
   teams = comparison.placings(game.season_at(score), book)
   rows = teams.map(team => team.row)

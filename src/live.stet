@@ -18,6 +18,11 @@ pub spec fn LiveMatch.listed(self) -> [Match] {
 // Its index among them.
 pub spec fn LiveMatch.index(self) -> Int { @earlier.size }
 
+// The score goes into this match, and every other match stays as and where it was.
+pub spec fn LiveMatch.listed_with(self, score: Score) -> [Match] {
+  @listed().with_item_at(@index(), Match { ..@listed()[@index()], score })
+}
+
 pub table Refusal | message: Str {
   already_played  | "already has a score in the file of matches"
   other_way_round | "is listed with home and away the other way round"
@@ -49,8 +54,7 @@ pub fn LiveMatch.find(matches: [Match], home: Str, away: Str) -> LiveMatch {
 
 // The season's matches, if this one ended with `score`.
 pub fn LiveMatch.season_at(self, score: Score) -> List<Match> {
-  // The score goes into this match, and every other match stays as and where it was.
-  claim result == @listed().with_item_at(@index(), Match { ..@listed()[@index()], score })
+  claim result == @listed_with(score)
 
   @earlier + [Match { home: @home, away: @away, score }] + @later
 }
