@@ -72,6 +72,10 @@ fn run(options: Options) -> Text {
       and old_display.check_teams never failed
   }
 
+  // Both tables always go by the rules that were supplied.
+  claim before OldModule.totals(_, rules) { read_rules(options.rules) returned rules }
+  claim before OldModule.order(_, rules) { read_rules(options.rules) returned rules }
+
   matches = read_matches(options.matches)
   book = read_rules(options.rules)
   live_match = find_live_match(options, matches)
