@@ -129,6 +129,12 @@ fn rank(
 
 // The other teams that share this row's place.
 pub fn Row.level_with(self, rows: [Row]) -> List<Text> {
+  claim every team: Text {
+    result.has(team)
+      == (team != @totals.team
+        and any row in rows { row.totals.team == team and row.place == @place })
+  }
+
   rows
     .filter(row => row.place == @place and row.totals.team != @totals.team)
     .map(row => row.totals.team)

@@ -91,8 +91,35 @@ fn season_figure(totals: Totals, figure: Figure) -> Int {
   }
 }
 
+spec fn is_earned(
+  amount: Int,
+  figure: Figure,
+  ours: Int,
+  theirs: Int,
+  away_goals: Int,
+  book: Rulebook,
+) -> Bool {
+  match figure {
+    :points => amount == Int(ours > theirs) * book.win + Int(ours == theirs) * book.draw
+    :goal_difference => amount + theirs == ours
+    :goals_scored => amount == ours
+    :away_goals => amount == away_goals
+    :wins => amount == if ours > theirs { 1 } else { 0 }
+  }
+}
+
 // What one match adds to a team's figure.
 fn earned_in(game: Match, team: Str, figure: Figure, book: Rulebook) -> Int {
+  // `worth` calls this too, so the claims about places say no more of one match than these do.
+  claim if game.score is none or (team != game.home and team != game.away) { result == 0 }
+  claim if game.score is some(goals) and team == game.home {
+    is_earned(result, figure, goals.home, goals.away, away_goals: 0, book: book)
+  }
+
+  claim if game.score is some(goals) and team == game.away and team != game.home {
+    is_earned(result, figure, goals.away, goals.home, away_goals: goals.away, book: book)
+  }
+
   score = game.score else return 0
   is_home = game.home == team
   if not is_home and game.away != team { return 0 }
