@@ -91,3 +91,14 @@ test "a score reads back as it's written" (score: Score) { expect Score.read("{s
 test "anything else isn't a score" {
   expect Score.read(each("", "2", "2-", "-1-0", "1--1", "1-2-3", "2:1", "10000-0")) is none
 }
+
+test "each mistake is put in words" {
+  (line, message) = each(
+    (" ,Brent,,", "a team's name is blank"),
+    ("A\u{1b},Brent,,", "a team's name has a character that can't be shown"),
+    ("Avon,Brent,,1", "give both teams' goals, or neither"),
+    ("Avon,AVON,,", `"AVON" differs from the earlier "Avon" only in case or in hidden characters`),
+  )
+  said: Text = "{parse("{header}{line}").size} matches" catch e { "{e}" }
+  expect said == "line 2: {message}"
+}
