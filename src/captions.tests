@@ -1,4 +1,4 @@
-import ./rulebook { Rulebook }
+import ./rulebook { Rule, Rulebook }
 import ./samples { circle, played, round_robin, unplayed, usual_rules }
 import ./season { Match }
 
@@ -44,6 +44,24 @@ test "each mini-table gets a sentence" {
 test "a season's total is called overall" {
   expect captions_for([played("A", 1, 0, "B"), played("C", 2, 1, "D")])[0]
     == "C are 1st with 3 points. On overall goals scored, C (2) are ahead of A (1)."
+}
+
+test "a caption names the figure that decided" {
+  // Both have 3 points, from A's one win and B's three draws.
+  matches = [
+    played("C", 0, 5, "A"),
+    played("B", 1, 1, "D"),
+    played("B", 0, 0, "D"),
+    played("B", 0, 0, "C"),
+  ]
+  (rule, reason) = each(
+    (Rule.goal_difference, "goal difference, A (+5) are ahead of B (0)"),
+    (Rule.goals_scored, "goals scored, A (5) are ahead of B (1)"),
+    (Rule.away_goals, "away goals, A (5) are ahead of B (0)"),
+    (Rule.wins, "wins, A (1) are ahead of B (0)"),
+  )
+  rows = ranking.standings(matches, Rulebook { tiebreakers: [rule] })
+  expect caption(rows[0], rows) == "A are 1st with 3 points. On overall {reason}."
 }
 
 test "a long list of teams is counted" {

@@ -91,6 +91,8 @@ test "level teams share a marked place" with scenarios {
 test "a live match that's wrong or half given is refused" with scenarios {
   (arguments, message) = each(
     ("--home Avon --away Brent", "Avon v Brent already has a score"),
+    ("--home Avon --away Calder", "Avon v Calder is listed with home and away the other way round"),
+    ("--home Calder --away Eden", "Calder v Eden isn't in the file of matches"),
     ("--home Calder", "--home and --away go together"),
     ("--score 1-0", "--score needs --home and --away"),
     ("--home Calder --away Avon --score 1", "a score such as 2-1"),

@@ -52,6 +52,12 @@ test "the old order goes by the supplied points" {
   expect order(matches, Rulebook { win, draw, tiebreakers: [] })[0] == leader
 }
 
+// Between two teams, only a win that's worth nothing can change who has more points.
+test "so does the old display's comparison of two teams' meetings" {
+  book = Rulebook { win: 0, draw: 0, tiebreakers: [:head_to_head_points] }
+  expect order([played("A", 0, 1, "B")], book) == ["A", "B"]
+}
+
 // Returns false if the league has a circle, where all that's certain is that points come first.
 fn check_old_order(matches: [Match], book: Rulebook) -> Bool {
   shown = order(matches, book)
