@@ -49,17 +49,6 @@ pub proof fn team_order_is_ignored(
 
   same_teams_have_same_rule(tied, relisted, matches, book)
   rule = deciding_rule(tied, matches, book) else return
-  equal_values_divide_alike(
-    team,
-    relisted,
-    other => worth(rule, other, tied, matches, book),
-    other => worth(rule, other, relisted, matches, book),
-  )
-  permutation_filter(
-    tied,
-    relisted,
-    other => worth(rule, other, tied, matches, book) == worth(rule, team, tied, matches, book),
-  )
   team_order_is_ignored(
     team,
     left_with(team, rule, tied, matches, book),
@@ -121,10 +110,7 @@ pub proof fn rows_run_from_top_to_bottom(rows: [Row], upper: Int, lower: Int) {
   claim rows[upper].place <= rows[lower].place
   decreases lower
 
-  if upper < lower {
-    place_is_at_most_row_number(rows, lower - 1)
-    rows_run_from_top_to_bottom(rows, upper, lower - 1)
-  }
+  if upper < lower { rows_run_from_top_to_bottom(rows, upper, lower - 1) }
 }
 
 // A team is 4th exactly when three teams have better places, whether or not those are level.
@@ -138,10 +124,6 @@ pub proof fn place_counts_better_teams(rows: [Row], at: Int) {
     return
   }
 
-  prove every i in 0..at { rows[i].place <= at } by { place_is_at_most_row_number(rows, i) }
-  prove every i in at..rows.size { rows[i].place > at } by {
-    rows_run_from_top_to_bottom(rows, at, i)
-  }
-
-  count_join(rows[..at], rows[at..], other => other.place < rows[at].place)
+  prove every i in 0..at { rows[i].place <= at }
+  prove every i in at..rows.size { rows[i].place > at }
 }

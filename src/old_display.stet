@@ -33,7 +33,6 @@ fn check_teams(listed: [Text], matches: [Match]) {
 
   teams = season.teams(matches).keys()
   prove teams.all_distinct(team => team)
-  proof permutation_distinct(listed, teams, team => team)
   if listed.sorted() != teams.sorted() { fail WrongTeams {} }
 }
 

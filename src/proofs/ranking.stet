@@ -234,14 +234,6 @@ proof fn numbering_carries_on(top: Int, rows: [Row], next_rows: [Row]) {
   claim is_numbered_from(top, rows + next_rows)
 }
 
-proof fn place_is_at_most_row_number(rows: [Row], at: Int) {
-  require is_numbered_from(1, rows), 0 <= at < rows.size
-  claim 1 <= rows[at].place <= at + 1
-  decreases at
-
-  if at > 0 { place_is_at_most_row_number(rows, at - 1) }
-}
-
 proof fn same_teams_have_same_rule(
   tied: [Totals],
   relisted: [Totals],
@@ -257,14 +249,7 @@ proof fn same_teams_have_same_rule(
 
   claim deciding_rule(tied, matches, book) == deciding_rule(relisted, matches, book)
 
-  prove every game in matches { is_among(game, tied) == is_among(game, relisted) }
-
   filter_same(matches, game => is_among(game, tied), game => is_among(game, relisted))
-  prove every rule: Rule {
-    every team: Totals {
-      worth(rule, team, tied, matches, book) == worth(rule, team, relisted, matches, book)
-    }
-  }
 
   prove every rule: Rule {
     separates(rule, tied, matches, book) == separates(rule, relisted, matches, book)
