@@ -97,7 +97,8 @@ fn report(exit_code: u8, message: Str) -> u8 {
 }
 
 fn main() -> u8 {
-  // It exits with 1, and prints no table, if the older module fails or lists the wrong teams.
+  // No failure passes for a success, and the older module's are told apart from the crew's.
+  claim if run failed _ { result != 0 }
   claim if run failed glue.LibraryError(_) | old_display.WrongTeams(_) { result == 1 }
   claim before io.with_stdout(_) { run returned _ }
 
