@@ -15,6 +15,7 @@
 4. Teams are shown as level when no rule separates them, and only then.
 5. The totals are the old module's, and nobody is placed above a team with more points.
 6. A scoreline is marked wrong when the old display would misplace a team, and only then.
+7. If the old module fails or lists the wrong teams, nothing is shown, and the exit code isn't 0.
 
 ## Other rules
 - Level teams are listed in the order of their names' characters, and the next team skips the places
@@ -34,4 +35,5 @@
   characters are refused, as are a team that plays itself, half a score and a file with no matches.
 - A team's goals in a match, and the points for a result, run from 0 to 9999. A draw can't be worth
   more than a win.
-- A caption names up to four teams in a list, and gives just the count of a longer one.
+- A caption lists rivals from best to worst by the figure that it quotes. It names up to four teams
+  in a list, and gives just the count of a longer one.

@@ -74,20 +74,49 @@ again from the first rule, with a mini-table of just their own matches.
 
 ## How far to trust it
 
-**Proved,** of the places that are worked out from the older module's totals:
-- Each team gets the place that this splitting gives it, and a mini-table counts exactly the matches
-  among the teams still tied.
-- Given the same totals, the order of the matches never changes a team's place.
-- Teams that no rule separates share a place, and no rule separates the teams that share one.
+### Proved
+
+The table, given the older module's totals:
+- It has the totals that the older module gave for these matches and the supplied rules, and every
+  team is in it exactly once.
+- Each team gets the place that this splitting gives it. A mini-table counts exactly the matches
+  among the teams still tied, and each adds the right points, goals and wins.
+- Given the same totals, neither their order nor that of the matches changes a team's place.
+- If no rule splits a tie, its teams share a place, and no rule separates the teams that share one.
 - A team with more points always has a better place.
-- Ranking neither loses nor repeats a team.
-- Given both places for each team, the verdict is "right" exactly when they all agree.
+- The rows run from top to bottom, and the places as in 1, 2, 2, 4.
 
-**Checked on every call:** the older module lists each team in the matches exactly once. If it
-doesn't, no table is shown.
+The live match and `compare`:
+- The live match is the first between its teams that has no score, and it's refused only if there's
+  none. The live score goes into that match, and every other stays as and where it was.
+- Each scoreline in the range is tried once, and no other is.
+- A team's old place is its position in the order that the older module gave for that scoreline,
+  under the supplied rules.
+- A scoreline is "right" exactly when every team's old place is its proper one, so never when teams
+  are level. It's "out of order" exactly when the old display has a team above one with a better
+  place. It gets as many corrections as there are misplaced teams, with their old places.
 
-**Only tested:** the older module's totals, and that they don't depend on the order of the matches;
-the figure that each rule reads from the totals or from one match; that rows come out from top to
-bottom; finding each team's old place; reading the files; filling in the live score; the range of
-scorelines; the captions; and the layout. The tests compare the places and verdicts with a separate
-plain model's, on generated leagues.
+The command doesn't exit with 0 after the older module has failed, or listed the wrong teams.
+
+The proofs start from the matches and rules as they were read, and stop before anything is put into
+words. They take the Python's answers as given. They say what a table is if there is one, and that
+good input gets one is only tested.
+
+### Checked on every call
+
+The older module lists each team in the matches exactly once. If it doesn't, no table is shown.
+
+### Only tested
+
+- **The Python:** its totals, that they don't depend on the order of the matches, and its old order.
+  A circle's old order is an accident of how Python sorts, so beyond a few examples it's only tested
+  to put points first.
+- **The input:** reading the files, deciding whether two names are one team's, and passing the
+  matches and the options to each command.
+- **The rules' names:** which figure each stands for, whether it's head-to-head, and reading that
+  figure from the totals.
+- **The output:** the captions, the `=` and "joint" of level teams and the order that they're listed
+  in, the two live teams' positions in `compare`, the layout, and which exit code a failure gets.
+
+The tests run each command on generated leagues and rules. They compare its rows, its verdicts and
+each caption's first sentence with those of a separate plain model, in src/model.tests.
