@@ -102,3 +102,11 @@ test "each mistake is put in words" {
   said: Text = "{parse("{header}{line}").size} matches" catch e { "{e}" }
   expect said == "line 2: {message}"
 }
+
+test "ditto marks don't swallow the match between them" {
+  text = each(
+    "date,{header}1 May,Avon,Brent,1,0\n\",Calder,Derwent,2,0\n\",Eden,Frome,0,0\n",
+    "{header}Avon,Brent,1,0\n\",Calder,2,0\n\",Derwent,0,0\n",
+  )
+  expect parse(text) fails BadLine { line: 3, .. }
+}
