@@ -110,3 +110,37 @@ test "ditto marks don't swallow the match between them" {
   )
   expect parse(text) fails BadLine { line: 3, .. }
 }
+
+type StrayQuote = before | after | ditto
+data Stray { line: Int where 0 <= it <= 3, column: Int where 0 <= it <= 5, quote: StrayQuote }
+
+test "wherever quotes stray, each line is a match or the file is refused" (strays: List<Stray>) {
+  var lines: List<List<Text>> = [
+    ["date", "home", "away", "home_goals", "away_goals", "note"],
+    ["1 May", "Avon", "Brent", "1", "0", "cup"],
+    ["1 May", "Calder", "Derwent", "2", "2", ""],
+    ["8 May", "Eden", "Frome", "", "", "late"],
+  ]
+  for stray in strays {
+    edit cell = lines[stray.line][stray.column]
+    cell = match stray.quote {
+      :before => "\"{cell}"
+      :after => "{cell}\""
+      :ditto => "\""
+    }
+  }
+
+  matches = parse(lines.map(cells => cells.join(",")).join("\n")) catch _ {
+    expect not strays.is_empty()
+    return
+  }
+
+  expect matches.size == 3
+}
+
+test "a quoted cell may hold a line break and commas, as a spreadsheet's may" {
+  text = "home,away,home_goals,away_goals,\"match\nnotes\"\n"
+    + "\"Avon\nTown\",Brent,2,0,\"Scorers:\nAsh, Birch\"\n"
+    + "Brent,Calder,5,0,\"Ash, Birch, Cedar, Elm, Fir\"\n"
+  expect parse(text) == parse("{header}Avon Town,Brent,2,0\nBrent,Calder,5,0\n")
+}
