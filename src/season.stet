@@ -51,6 +51,7 @@ pub type Mistake =
   | two_spellings(Text, Text)
   | plays_itself
   | half_a_score
+  | swallows_a_line
 
 pub data BadLine { line: Int, mistake: Mistake }
 
@@ -64,6 +65,7 @@ pub BadLine is Shown {
       }
       :plays_itself => "a team can't play itself"
       :half_a_score => "give both teams' goals, or neither"
+      :swallows_a_line => "a quote runs on into a later line, and may hide a match"
     }
 
     "line {@line}: {reason}"
@@ -108,10 +110,21 @@ fn Line.to_match(self, edit spellings: Spellings) -> Match {
   Match { home, away, score }
 }
 
+// Two stray quotes, such as ditto marks, make one cell of all that's between them. The row can
+// still have the right number of cells, but only if they hold the commas of the line that was lost.
+fn check_quotes(cells: [Text], line: Int) {
+  contents = cells.join("")
+  if contents.has('\n') and contents.count(",") >= cells.size - 1 {
+    fail BadLine { line, mistake: :swallows_a_line }
+  }
+}
+
 pub fn parse(text: Str) -> List<Match> {
   var reader = csv.named_reader(text, ','), spellings = Spellings {}, matches = List<Match>()
+  check_quotes(reader.names, reader.line)
   reader.rename_columns(name => name.trim().lower_ascii())
   while reader.next() {
+    check_quotes(reader.row, reader.line)
     line = reader.decode<Line>(csv.RecordOptions { trim_cells: true })
     game = line.to_match(edit spellings) catch mistake {
       fail BadLine { line: reader.line, mistake }

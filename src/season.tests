@@ -97,6 +97,7 @@ test "each mistake is put in words" {
     (" ,Brent,,", "a team's name is blank"),
     ("A\u{1b},Brent,,", "a team's name has a character that can't be shown"),
     ("Avon,Brent,,1", "give both teams' goals, or neither"),
+    ("\",Brent,1,0\n\",Calder,,", "a quote runs on into a later line, and may hide a match"),
     ("Avon,AVON,,", `"AVON" differs from the earlier "Avon" only in case or in hidden characters`),
   )
   said: Text = "{parse("{header}{line}").size} matches" catch e { "{e}" }
@@ -108,7 +109,13 @@ test "ditto marks don't swallow the match between them" {
     "date,{header}1 May,Avon,Brent,1,0\n\",Calder,Derwent,2,0\n\",Eden,Frome,0,0\n",
     "{header}Avon,Brent,1,0\n\",Calder,2,0\n\",Derwent,0,0\n",
   )
-  expect parse(text) fails BadLine { line: 3, .. }
+  expect parse(text) fails BadLine { line: 3, mistake: :swallows_a_line }
+}
+
+test "nor does a quote in the header" {
+  expect parse(
+    "\nhome,away,home_goals,away_goals,\"\nAvon,Brent,1,0,\"\nBrent,Calder,1,0,\n"
+  ) fails BadLine { line: 2, mistake: :swallows_a_line }
 }
 
 type StrayQuote = before | after | ditto
