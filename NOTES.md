@@ -35,6 +35,7 @@
   characters are refused, as are a team that plays itself, half a score and a file with no matches.
 - A quoted cell may hold a line break. But a row that has one is refused if its cells also hold a
   whole line's worth of commas, since stray quotes, such as ditto marks, may have hidden a match.
+  The header has to be on one line.
 - A team's goals in a match, and the points for a result, run from 0 to 9999. A draw can't be worth
   more than a win.
 - A caption lists rivals from best to worst by the figure that it quotes. It names up to four teams

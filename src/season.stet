@@ -111,20 +111,26 @@ fn Line.to_match(self, edit spellings: Spellings) -> Match {
 }
 
 // Two stray quotes, such as ditto marks, make one cell of all that's between them. The row can
-// still have the right number of cells, but only if they hold the commas of the line that was lost.
-fn check_quotes(cells: [Text], line: Int) {
-  contents = cells.join("")
-  if contents.has('\n') and contents.count(",") >= cells.size - 1 {
-    fail BadLine { line, mistake: :swallows_a_line }
-  }
+// still be as wide as the header, but only if its cells hold the commas of the line that was lost.
+fn may_hide_a_line(row: [Text]) -> Bool {
+  contents = row.join("")
+  contents.has('\n') and contents.count(",") >= row.size - 1
 }
 
 pub fn parse(text: Str) -> List<Match> {
   var reader = csv.named_reader(text, ','), spellings = Spellings {}, matches = List<Match>()
-  check_quotes(reader.names, reader.line)
+
+  // The header sets every row's width, so nothing else would show that it had taken in a match.
+  if reader.names.any(name => name.has('\n')) {
+    fail BadLine { line: reader.line, mistake: :swallows_a_line }
+  }
+
   reader.rename_columns(name => name.trim().lower_ascii())
   while reader.next() {
-    check_quotes(reader.row, reader.line)
+    if may_hide_a_line(reader.row) {
+      fail BadLine { line: reader.line, mistake: :swallows_a_line }
+    }
+
     line = reader.decode<Line>(csv.RecordOptions { trim_cells: true })
     game = line.to_match(edit spellings) catch mistake {
       fail BadLine { line: reader.line, mistake }

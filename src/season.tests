@@ -118,6 +118,16 @@ test "nor does a quote in the header" {
   ) fails BadLine { line: 2, mistake: :swallows_a_line }
 }
 
+test "even one that makes the header wider" {
+  text = """
+    date,home,away,"home_goals,away_goals,note
+    1 May",Avon,Brent,",0,cup
+    1 May,Calder,Derwent,2,2,
+    8 May",Eden,Frome,,,late
+    """
+  expect parse(text) fails BadLine { line: 1, mistake: :swallows_a_line }
+}
+
 type StrayQuote = before | after | ditto
 data Stray { line: Int where 0 <= it <= 3, column: Int where 0 <= it <= 5, quote: StrayQuote }
 
@@ -146,7 +156,7 @@ test "wherever quotes stray, each line is a match or the file is refused" (stray
 }
 
 test "a quoted cell may hold a line break and commas, as a spreadsheet's may" {
-  text = "home,away,home_goals,away_goals,\"match\nnotes\"\n"
+  text = "home,away,home_goals,away_goals,notes\n"
     + "\"Avon\nTown\",Brent,2,0,\"Scorers:\nAsh, Birch\"\n"
     + "Brent,Calder,5,0,\"Ash, Birch, Cedar, Elm, Fir\"\n"
   expect parse(text) == parse("{header}Avon Town,Brent,2,0\nBrent,Calder,5,0\n")
