@@ -26,6 +26,15 @@ test "a team can't get in twice by its spelling" {
   }
 }
 
+test "nor by Turkish or Greek capitals" {
+  (name, capitals) =
+    each(("Beşiktaş", "BEŞİKTAŞ"), ("Kasımpaşa", "KASIMPAŞA"), ("Ολυμπιακός", "ΟΛΥΜΠΙΑΚΟΣ"))
+  expect parse("{header}{name},Brent,1,0\nBrent,{capitals},,") fails BadLine {
+    line: 3,
+    mistake: :two_spellings(_, _),
+  }
+}
+
 test "nor by an invisible character, as pasted from a web page" {
   expect parse("{header}Avon,Brent,1,0\nBrent,Avon\u{200b},,") fails BadLine {
     line: 3,
