@@ -79,6 +79,31 @@ test "no mix of spaces and hidden characters makes a second team" (
   }
 }
 
+test "every letter has the key of its capital and its small form" {
+  for code in 0..0x2_0000 {
+    letter = Char.of(u32(code)) else continue
+    if not unicode.is_upper(letter) and not unicode.is_lower(letter) { continue }
+    name = "A{letter}z"
+    expect team_key(unicode.upper(name)) == team_key(name)
+    expect team_key(unicode.lower(name)) == team_key(name)
+  }
+}
+
+test "so does every letter whose language has its own rule for capitals" {
+  (small, capitals) = each(
+    ("iı", "İI"),                // Turkish and Azerbaijani
+    ("άέήίόύώΐΰ", "ΑΕΗΙΟΥΩΪΫ"),  // Greek drops the accent,
+    ("άι", "ΑΪ"),                // and may need a diaeresis in its place.
+    ("i\u{307}\u{300}", "Ì"),    // Lithuanian
+  )
+  expect team_key(small) == team_key(capitals)
+}
+
+test "teams whose names are merely alike stay apart" {
+  (first, second) = each(("KäPa", "KaPa"), ("Żory", "Zory"), ("ガス", "カス"), ("Άρης", "Έρης"))
+  expect teams(parse("{header}{first},{second},1,0")).keys() == [first, second]
+}
+
 test "a match that makes no sense is refused" {
   expect parse("{header}Avon,Avon,1,0") fails BadLine { line: 2, mistake: :plays_itself }
   expect parse("{header}Avon, ,1,0") fails BadLine { line: 2, mistake: :blank_name }
