@@ -33,6 +33,8 @@
   0-0 if it's left out.
 - Extra spaces in a name in the file are dropped. Two names that differ only in case or in hidden
   characters are refused, as are a team that plays itself, half a score and a file with no matches.
+- Case includes Turkish and Greek capitals, so the dot on an i and the accents on Greek letters don't
+  tell two teams apart. Any other accent does.
 - A quoted cell may hold a line break. But a row that has one is refused if its cells also hold a
   whole line's worth of commas, since stray quotes, such as ditto marks, may have hidden a match.
   The header has to be on one line.

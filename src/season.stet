@@ -72,6 +72,24 @@ pub BadLine is Shown {
   }
 }
 
+const dot_above = '\u{307}'
+
+// Unicode's default rules for case miss that Turkish pairs i with İ and ı with I, and that Greek
+// capitals change their accents. Any other accent counts, since it may tell two teams apart.
+fn without_case(name: Str) -> Text {
+  var folded = "", letter = ' '
+  for c in unicode.nfd(unicode.name_key(name)).chars {
+    if unicode.category(c) is not :nonspacing_mark {
+      letter = if c == 'ı' { 'i' } else { c }
+      folded.push_char(letter)
+    } else if unicode.script(letter) is not :greek and (letter, c) != ('i', dot_above) {
+      folded.push_char(c)
+    }
+  }
+
+  folded
+}
+
 // Two names have the same key if they differ only in case, in extra spaces or in hidden characters.
 // The hidden ones go first, since one may stand between two spaces.
 pub fn team_key(name: Str) -> Text {
@@ -80,7 +98,7 @@ pub fn team_key(name: Str) -> Text {
     if not unicode.is_default_ignorable(c) { visible.push_char(c) }
   }
 
-  unicode.name_key(unicode.words(visible).join(" "))
+  without_case(unicode.words(visible).join(" "))
 }
 
 // Remembers how each team was first spelled, so that a slip in typing or pasting can't list it
