@@ -35,6 +35,13 @@ test "nor by Turkish or Greek capitals" {
   }
 }
 
+test "nor by a curly apostrophe" {
+  expect parse("{header}Queen's Park,Brent,1,0\nBrent,Queen’s Park,,") fails BadLine {
+    line: 3,
+    mistake: :two_spellings(_, _),
+  }
+}
+
 test "nor by an invisible character, as pasted from a web page" {
   expect parse("{header}Avon,Brent,1,0\nBrent,Avon\u{200b},,") fails BadLine {
     line: 3,
