@@ -106,8 +106,28 @@ test "so does every letter whose language has its own rule for capitals" {
   expect team_key(small) == team_key(capitals)
 }
 
+test "a typeset character has the key of the one on the keyboard" {
+  (typed, typeset) = each(("'", "‘’ʼʻ′´`"), ("\"", "“”„«»"), ("-", "‐‑‒–—−"))
+  for c in typeset.chars { expect team_key("A{c}z") == team_key("A{typed}z") }
+}
+
+test "so does the full-width form of every key" {
+  for code in 0x21..=0x7e {
+    typed = Char.of(u32(code)) else panic("it's ASCII")
+    wide = Char.of(u32(code + 0xfee0)) else panic("ASCII has full-width forms")
+    expect team_key("A{wide}z") == team_key("A{typed}z")
+  }
+}
+
 test "teams whose names are merely alike stay apart" {
-  (first, second) = each(("KäPa", "KaPa"), ("Żory", "Zory"), ("ガス", "カス"), ("Άρης", "Έρης"))
+  (first, second) = each(
+    ("KäPa", "KaPa"),
+    ("Żory", "Zory"),
+    ("ガス", "カス"),
+    ("Άρης", "Έρης"),
+    ("Avon A", "Avon A'"),
+    ("Avon 1-1", "Avon 11"),
+  )
   expect teams(parse("{header}{first},{second},1,0")).keys() == [first, second]
 }
 
