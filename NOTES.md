@@ -29,10 +29,12 @@
   points deductions.
 - Two teams may meet any number of times, so a repeated line counts as another match.
 - The live match has to be in the file with no score. If it's there more than once, it's the first.
-  Case, extra spaces and hidden characters don't matter in `--home` and `--away`, and `--score` is
-  0-0 if it's left out.
-- Extra spaces in a name in the file are dropped. Two names that differ only in case or in hidden
-  characters are refused, as are a team that plays itself, half a score and a file with no matches.
+  Case, typography, extra spaces and hidden characters don't matter in `--home` and `--away`, and
+  `--score` is 0-0 if it's left out.
+- Extra spaces in a name in the file are dropped. Two names that differ only in case, typography or
+  hidden characters are refused, as are a team that plays itself, half a score and a file with no
+  matches.
+- Typography is the style of an apostrophe, a quote or a dash, and forms such as full-width letters.
 - Case includes Turkish and Greek capitals, so the dot on an i and the accents on Greek letters don't
   tell two teams apart. Any other accent does.
 - A quoted cell may hold a line break. But a row that has one is refused if its cells also hold a

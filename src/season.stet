@@ -61,7 +61,8 @@ pub BadLine is Shown {
       :blank_name => "a team's name is blank"
       :unprintable_name => "a team's name has a character that can't be shown"
       :two_spellings(first, second) => {
-        "\"{second}\" differs from the earlier \"{first}\" only in case or in hidden characters"
+        "\"{second}\" differs from the earlier \"{first}\" "
+          + "only in case, typography or hidden characters"
       }
       :plays_itself => "a team can't play itself"
       :half_a_score => "give both teams' goals, or neither"
@@ -90,12 +91,23 @@ fn without_case(name: Str) -> Text {
   folded
 }
 
-// Two names have the same key if they differ only in case, in extra spaces or in hidden characters.
-// The hidden ones go first, since one may stand between two spaces.
+// The character on a keyboard that a phone or a word processor would have replaced with this one.
+fn as_typed(c: Char) -> Char {
+  match c {
+    '‘' | '’' | 'ʼ' | 'ʻ' | '′' | '`' => '\''
+    '“' | '”' | '„' | '«' | '»' => '"'
+    '‐' | '‒' | '–' | '—' | '−' => '-'
+    else => c
+  }
+}
+
+// Two names have the same key if they differ only in case, typography, extra spaces or hidden
+// characters. The spaces go after the hidden ones, since one may stand between two spaces.
 pub fn team_key(name: Str) -> Text {
+  // NFKC undoes full-width forms and ligatures, but it would make ´ into a space and an accent.
   var visible = ""
-  for c in name.chars {
-    if not unicode.is_default_ignorable(c) { visible.push_char(c) }
+  for c in unicode.nfkc(name.replace("´", "'")).chars {
+    if not unicode.is_default_ignorable(c) { visible.push_char(as_typed(c)) }
   }
 
   without_case(unicode.words(visible).join(" "))

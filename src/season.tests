@@ -159,7 +159,10 @@ test "each mistake is put in words" {
     ("A\u{1b},Brent,,", "a team's name has a character that can't be shown"),
     ("Avon,Brent,,1", "give both teams' goals, or neither"),
     ("\",Brent,1,0\n\",Calder,,", "a quote runs on into a later line, and may hide a match"),
-    ("Avon,AVON,,", `"AVON" differs from the earlier "Avon" only in case or in hidden characters`),
+    (
+      "Avon,AVON,,",
+      `"AVON" differs from the earlier "Avon" only in case, typography or hidden characters`,
+    ),
   )
   said: Text = "{parse("{header}{line}").size} matches" catch e { "{e}" }
   expect said == "line 2: {message}"
