@@ -35,8 +35,13 @@ fn is_between(game: Match, home: Str, away: Str) -> Bool {
 
 // The match has to be listed with no score, so that a slip can't add a team or count a match twice.
 pub fn LiveMatch.find(matches: [Match], home: Str, away: Str) -> LiveMatch {
-  spec first_unplayed =
-    matches.find_where(game => game.score is none and is_between(game, home, away))
+  // This doesn't call `is_between`, so that a slip there can't change the claims too.
+  spec first_unplayed = matches.find_where(game => {
+    game.score is none
+      and team_key(game.home) == team_key(home)
+      and team_key(game.away) == team_key(away)
+  })
+
   claim succeeds == (first_unplayed is not none)
   claim if succeeds {
     result.listed() == matches and result.index() == first_unplayed
