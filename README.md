@@ -8,7 +8,8 @@ but breaks ties with repeated mini-tables, and lists the scorelines that the old
 ## Running it
 
 Build it with `stet build`, which needs Python 3.11 or later and a C compiler. That writes tmp/main,
-and beside it the folder main.foreign, which has to stay with it.
+and beside it the folder main.foreign, which has to stay with it. Build with the version of Python
+that the crew's display runs, since versions can order a circle differently, as 3.12 and 3.13 do.
 
 **`table`** prints the standings. Level teams share a place, marked as in `=2`. Leave out `--home`,
 `--away` and `--score` for the table before kick-off.
@@ -49,14 +50,18 @@ default). Under each wrong scoreline, it names the teams that the old display wo
       Shown 2nd, but Brent are 1st with 6 points. On overall goal difference, Brent (+2) are ahead of Avon (+1) and Calder (+1).
     ...
 
-It exits with 2 for a mistake in the options or the files, and with 1 if the older module fails or
-the output can't be written. Finding the old display wrong isn't a failure.
+It exits with 2 for a mistake in the options or the files, or if the older module can't start. It
+exits with 1 if that module raises an error or lists the wrong teams, or the output can't be
+written, and with 101 if the module crashes or gives a negative total. Finding the old display wrong
+isn't a failure.
 
 ## The two files
 
 **The matches** are [CSV](example/matches.csv), with the columns `home`, `away`, `home_goals` and
 `away_goals`. Leave the goals blank for the live match, and for any that hasn't started. For a match
-in progress at another ground, put in its current score.
+in progress at another ground, put in its current score. Spell each team the same way throughout, as
+another spelling may be taken for another team. For `compare`, list the matches in the order that
+the old display has them, since its mistakes depend on that.
 
 **The rules** are [JSON](example/rules.json): the points for a `win` and a `draw` (3 and 1 by
 default), and the `tiebreakers` in order.
