@@ -4,9 +4,22 @@
 - **When is a mini-table drawn up again?** SPEC.md says that one uses only matches among the teams
   *still* tied. So as soon as any rule splits a tie, each smaller tie starts again from the first
   rule, with a mini-table of its own. Some competitions instead try all their head-to-head rules on
-  one mini-table before they draw up another, which can give a different order.
+  one mini-table before they draw up another, which can give a different order. After A 2-0 B,
+  B 6-3 C and C 1-0 A, the example's rules put A first here, and B first that way.
+- **Should a mini-table count before its teams have all met?** It does, so mid-season a team can
+  lose a tie to one that it hasn't played, only because that one has met a third. The alternative is
+  to skip the head-to-head rules until they've all met.
 - **Which rules does the old display use?** SPEC.md doesn't say. It's given the supplied ones, so
   that every difference comes from its way of breaking ties.
+- **Which Python does the old display run, and in what order does it have the matches?** `compare`
+  assumes the build's Python and the file's order. If either is wrong, so may be its verdict on a
+  circle. Python 3.11 and 3.13 gave different orders for 21 of 2,000 random groups of four.
+- **Should the crew supply a list of the teams, or of the fixtures?** Without one, a slip such as
+  Alaves for Alavés makes a second team, and a line that's pasted twice counts twice, with no
+  warning.
+- **How many more goals are plausible?** `--more` goes up to 9999, and the report is held in memory
+  until it's complete. On the example, 100 takes 3 seconds, and 600 takes 90 seconds and 300 MB. At
+  that rate 9999 needs 7 hours and 80 GB. A limit such as 20 would refuse a slip at once.
 
 ## Rules that must always hold
 1. Every team appears in the table exactly once.
@@ -24,7 +37,6 @@
   "splits level teams", unless it also has teams "out of order".
 - The old display is given the matches in the file's order. So its mistakes can change when the file
   is reordered, though the proper places can't.
-- A mini-table counts the matches played so far, even if some of the tied teams haven't met yet.
 - A team with no result yet is in the table, with no points. A loss earns nothing, and there are no
   points deductions.
 - Two teams may meet any number of times, so a repeated line counts as another match.
@@ -35,8 +47,8 @@
   hidden characters are refused, as are a team that plays itself, half a score and a file with no
   matches.
 - Typography is the style of an apostrophe, a quote or a dash, and forms such as full-width letters.
-- Case includes Turkish and Greek capitals, so the dot on an i and the accents on Greek letters don't
-  tell two teams apart. Any other accent does.
+- Case includes Turkish and Greek capitals, so the dot on an i and the accents on Greek letters
+  don't tell two teams apart. Any other accent does.
 - A quoted cell may hold a line break. But a row that has one is refused if its cells also hold a
   whole line's worth of commas, since stray quotes, such as ditto marks, may have hidden a match.
   The header has to be on one line.
