@@ -1,19 +1,6 @@
 # Notes
 
 ## Open questions
-- **When is a mini-table drawn up again?** SPEC.md says that one uses only matches among the teams
-  *still* tied. So as soon as any rule splits a tie, each smaller tie starts again from the first
-  rule, with a mini-table of its own. Some competitions instead try all their head-to-head rules on
-  one mini-table before they draw up another, which can give a different order. After A 2-0 B,
-  B 6-3 C and C 1-0 A, the example's rules put A first here, and B first that way.
-- **Should a mini-table count before its teams have all met?** It does, so mid-season a team can
-  lose a tie to one that it hasn't played, only because that one has met a third. The alternative is
-  to skip the head-to-head rules until they've all met.
-- **Which rules does the old display use?** SPEC.md doesn't say. It's given the supplied ones, so
-  that every difference comes from its way of breaking ties.
-- **Which Python does the old display run, and in what order does it have the matches?** `compare`
-  assumes the build's Python and the file's order. If either is wrong, so may be its verdict on a
-  circle. Python 3.11 and 3.13 gave different orders for 21 of 2,000 random groups of four.
 - **Should the crew supply a list of the teams, or of the fixtures?** Without one, a slip such as
   Alaves for Alavés makes a second team, and a line that's pasted twice counts twice, with no
   warning.
@@ -31,12 +18,17 @@
 7. If the old module fails or lists the wrong teams, nothing is shown, and the exit code isn't 0.
 
 ## Other rules
+- After any split, the teams that are still tied start again from the first rule, with a mini-table
+  of their own.
+- A mini-table counts even if its teams haven't all met. So mid-season a team can lose a tie to one
+  that it hasn't played.
+- The old display is given the supplied rules, so every difference comes from how it breaks ties.
+- `compare` assumes that the old display runs the build's Python, and has the matches in the file's
+  order. So its mistakes can change with either, though the proper places can't.
 - Level teams are listed in the order of their names' characters, and the next team skips the places
   that they share, as in 1, =2, =2, 4.
 - The old display can't show teams as level, so any level teams make it wrong. That's reported as
   "splits level teams", unless it also has teams "out of order".
-- The old display is given the matches in the file's order. So its mistakes can change when the file
-  is reordered, though the proper places can't.
 - A team with no result yet is in the table, with no points. A loss earns nothing, and there are no
   points deductions.
 - Two teams may meet any number of times, so a repeated line counts as another match.

@@ -26,6 +26,12 @@ test "the rules start again after a season's total splits a tie, too" {
   expect places(matches, book) == "1A 2B 3C"
 }
 
+test "a mini-table counts even if its teams haven't all met" {
+  // A, B and C have a win each. C's is the biggest, but only A's is against one of the three.
+  matches = [played("A", 1, 0, "B"), played("B", 1, 0, "D"), played("C", 5, 0, "D")]
+  expect places(matches) == "1A 2C 3B 4D"
+}
+
 test "a perfect circle is level, and the next team skips the shared places" {
   matches = [
     played("C", 1, 0, "B"),
