@@ -148,6 +148,15 @@ test "compare needs a live match, and scores that are in range" with scenarios {
   })
 }
 
+test "compare refuses more than 20 further goals, and gives the limit" with scenarios {
+  with_example(() => {
+    result = run_command("compare {live_inputs} --more 21")
+    expect result.exit_code == 2 and result.stdout == ""
+    expect result.stderr.contains("0 to 20")
+    expect OldModule.order never called
+  })
+}
+
 fn failed(message: Str) -> CommandResult {
   CommandResult { exit_code: 1, stderr: "standings: {message}\n" }
 }
