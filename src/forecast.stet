@@ -49,6 +49,9 @@ pub fn outcomes(game: LiveMatch, book: Rulebook, now: Score, more: Goals) -> Lis
     every each in result { was_judged(each, game, book) }
   }
 
+  // The crew is waiting, so no option can make it try more scores than those from 0-0 to 20-20.
+  claim outcome.calls.size <= 21 * 21
+
   claim if fails TooManyGoals(_) { max(now.home, now.away) + more > season.max_goals }
 
   most_home = Goals.of(now.home + more) else fail TooManyGoals {}
@@ -61,6 +64,7 @@ pub fn outcomes(game: LiveMatch, book: Rulebook, now: Score, more: Goals) -> Lis
     }
 
     invariant every each in found { was_judged(each, game, book) }
+    invariant outcome.calls.size == (home - now.home) * (more + 1)
 
     for away in now.away..=most_away {
       invariant every score: Score {
@@ -70,6 +74,7 @@ pub fn outcomes(game: LiveMatch, book: Rulebook, now: Score, more: Goals) -> Lis
       }
 
       invariant every each in found { was_judged(each, game, book) }
+      invariant outcome.calls.size == (home - now.home) * (more + 1) + away - now.away
 
       found.push(outcome(game, book, Score { home, away }))
     }
