@@ -4,9 +4,6 @@
 - **Should the crew supply a list of the teams, or of the fixtures?** Without one, a slip such as
   Alaves for Alavés makes a second team, and a line that's pasted twice counts twice, with no
   warning.
-- **How many more goals are plausible?** `--more` goes up to 9999, and the report is held in memory
-  until it's complete. On the example, 100 takes 3 seconds, and 600 takes 90 seconds and 300 MB. At
-  that rate 9999 needs 7 hours and 80 GB. A limit such as 20 would refuse a slip at once.
 
 ## Rules that must always hold
 1. Every team appears in the table exactly once.

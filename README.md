@@ -32,8 +32,9 @@ that the crew's display runs, since versions can order a circle differently, as 
     Calder are 1st with 6 points. On goal difference in a mini-table of 3, Calder (+1) are ahead of Brent (0) and Avon (-1).
     ...
 
-**`compare`** tries the current score, and each one with up to `--more` further goals a side (3 by
-default). Under each wrong scoreline, it names the teams that the old display would misplace.
+**`compare`** tries the current score, and each one with up to `--more` further goals a side (0 to 20,
+and 3 by default). Under each wrong scoreline, it names the teams that the old display would
+misplace.
 
     $ tmp/main compare $files --home Calder --away Avon --score 1-0 --more 1
     As it stands: Calder 1-0 Avon
@@ -94,7 +95,7 @@ The table, given the older module's totals:
 The live match and `compare`:
 - The live match is the first between its teams that has no score, and it's refused only if there's
   none. The live score goes into that match, and every other stays as and where it was.
-- Each scoreline in the range is tried once, and no other is.
+- Each scoreline in the range is tried once, and no other is. There are never more than 441.
 - A team's old place is its position in the order that the older module gave for that scoreline,
   under the supplied rules.
 - A scoreline is "right" exactly when every team's old place is its proper one, so never when teams

@@ -17,6 +17,9 @@ pub data Outcome {
 // A team that the old display would misplace, with the caption for its proper place.
 pub data Correction { old_place: Int, caption: Text }
 
+// The scores to try grow with the square of this, so a slip such as 333 for 3 has to be refused.
+pub type MoreGoals = Int where 0 <= it <= 20
+
 pub data TooManyGoals {}
 
 // The outcome is marked right just when every team's two places agree, and it has a correction for
@@ -36,7 +39,7 @@ pub spec fn was_judged(outcome: Outcome, game: LiveMatch, book: Rulebook) -> Boo
 }
 
 // Tries the score `now`, and every score with up to `more` further goals for each team.
-pub fn outcomes(game: LiveMatch, book: Rulebook, now: Score, more: Goals) -> List<Outcome> {
+pub fn outcomes(game: LiveMatch, book: Rulebook, now: Score, more: MoreGoals) -> List<Outcome> {
   // Each score in the range is tried once, and no other is.
   claim if succeeds {
     every score: Score {

@@ -4,12 +4,12 @@ import glue
 import io
 import system
 import ./display
-import ./forecast
+import ./forecast { MoreGoals }
 import ./live { LiveMatch }
 import ./old_display { OldModule }
 import ./ranking
 import ./rulebook { Rulebook }
-import ./season { Goals, Match, Score }
+import ./season { Match, Score }
 
 // Shows a league table as it stands, with ties broken by mini-tables.
 data Options {
@@ -29,10 +29,23 @@ type Command =
   | compare(Compare)  // list the scorelines on which the old display would be wrong
 
 data Compare {
-  more: Goals = 3,  // how many more goals each team might score
+  more: More = More { goals: 3 },  // how many more goals each team might score (0 to 20)
 }
 
-Compare is cli.Cli
+Compare is cli.Cli { more as "--more N" }
+
+// This reads its own number, since cli's refusal of one that's too long for an Int gives no limit.
+data More { goals: MoreGoals }
+
+More is Shown {
+  fn text(self) -> Text { "{@goals}" }
+}
+
+More is FromText {
+  misfit = "must be a whole number from 0 to 20"
+
+  fn read(text: Str) -> More? { More { goals: try MoreGoals.of(try text.to_int()) } }
+}
 
 Options is cli.Cli {
   command as "COMMAND", home as "--home TEAM", away as "--away TEAM", score as "--score H-A"
@@ -87,7 +100,8 @@ fn run(options: Options) -> Text {
     :captions => heading + display.caption_lines(ranking.standings(as_it_stands, book))
     :compare(compare) => {
       game = live_match else fail BadInput { message: "compare needs --home and --away" }
-      heading + display.forecast_report(game, forecast.outcomes(game, book, score, compare.more))
+      outcomes = forecast.outcomes(game, book, score, compare.more.goals)
+      heading + display.forecast_report(game, outcomes)
     }
   }
 }

@@ -5,6 +5,7 @@ import server/scenarios { CommandResult, run_command, write_file }
 import ./model
 import ./old_display { OldModule, Totals }
 import ./samples { FewGoals, played, random_rules, round_robin }
+import ./season { Goals }
 
 const example_matches: [u8] = embed "../example/matches.csv"
 const example_rules: [u8] = embed "../example/rules.json"
@@ -149,11 +150,19 @@ test "compare needs a live match, and scores that are in range" with scenarios {
 }
 
 test "compare refuses more than 20 further goals, and gives the limit" with scenarios {
+  more = each("21", "333", "10000", "99999999999999999999")
   with_example(() => {
-    result = run_command("compare {live_inputs} --more 21")
+    result = run_command("compare {live_inputs} --more {more}")
     expect result.exit_code == 2 and result.stdout == ""
     expect result.stderr.contains("0 to 20")
     expect OldModule.order never called
+  })
+}
+
+test "compare takes up to 20 further goals, as its help says" with scenarios {
+  with_example(() => {
+    expect run_command("compare {live_inputs} --more 20").stdout.contains(" of 441 scorelines.")
+    expect run_command("compare --help").stdout.contains("(0 to 20) (3 by default)")
   })
 }
 
