@@ -9,7 +9,7 @@ import ./live { LiveMatch }
 import ./old_display { OldModule }
 import ./ranking
 import ./rulebook { Rulebook }
-import ./season { Match, Score }
+import ./season { Match, Schedule, Score }
 
 // Shows a league table as it stands, with ties broken by mini-tables.
 data Options {
@@ -54,14 +54,14 @@ Options is cli.Cli {
 // A mistake that the crew can put right.
 type BadInput { message: Text }
 
-fn read_matches(file: cli.File) -> List<Match> {
+fn read_matches(file: cli.File) -> Schedule {
   text = io.read_text(file.path()) catch e { fail BadInput { message: "{e.unquoted()}" } }
-  matches = season.parse(text) catch e { fail BadInput { message: "{file.text()}: {e}" } }
-  if matches.is_empty() {
+  schedule = season.parse(text) catch e { fail BadInput { message: "{file.text()}: {e}" } }
+  if schedule.matches.is_empty() {
     fail BadInput { message: "{file.text()}: it lists no matches" }
   }
 
-  matches
+  schedule
 }
 
 fn read_rules(file: cli.File) -> Rulebook {
@@ -89,7 +89,7 @@ fn run(options: Options) -> Text {
   claim before OldModule.totals(_, rules) { read_rules(options.rules) returned rules }
   claim before OldModule.order(_, rules) { read_rules(options.rules) returned rules }
 
-  matches = read_matches(options.matches)
+  matches = read_matches(options.matches).matches
   book = read_rules(options.rules)
   live_match = find_live_match(options, matches)
   score = options.score else Score { home: 0, away: 0 }

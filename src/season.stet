@@ -147,8 +147,12 @@ fn may_hide_a_line(row: [Text]) -> Bool {
   contents.has('\n') and contents.count(",") >= row.size - 1
 }
 
-pub fn parse(text: Str) -> List<Match> {
-  var reader = csv.named_reader(text, ','), spellings = Spellings {}, matches = List<Match>()
+// A file's matches, and the line that each one starts on.
+pub data Schedule { matches: List<Match>, lines: List<Int> } where lines.size == matches.size
+
+pub fn parse(text: Str) -> Schedule {
+  var reader = csv.named_reader(text, ','), spellings = Spellings {}
+  var matches = List<Match>(), lines = List<Int>()
 
   // The header sets every row's width, so nothing else would show that it had taken in a match.
   if reader.names.any(name => name.has('\n')) {
@@ -167,7 +171,8 @@ pub fn parse(text: Str) -> List<Match> {
     }
 
     matches.push(game)
+    lines.push(reader.line)
   }
 
-  matches
+  Schedule { matches, lines }
 }

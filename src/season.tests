@@ -1,7 +1,7 @@
 const header = "home,away,home_goals,away_goals\n"
 
 test "results and matches still to come are read" {
-  matches = parse("{header}Avon,Brent,2,1\n\"Calder, St. John\",Avon,,\n")
+  matches = parse("{header}Avon,Brent,2,1\n\"Calder, St. John\",Avon,,\n").matches
   expect matches == [
     Match { home: "Avon", away: "Brent", score: Score { home: 2, away: 1 } },
     Match { home: "Calder, St. John", away: "Avon", score: none },
@@ -80,7 +80,7 @@ test "no mix of spaces and hidden characters makes a second team" (
   name = "{pasted(start)}Avon {pasted(middle)}Town{pasted(end)}"
   text = "{header}Avon Town,Brent,1,0\nBrent,{name},,"
   if (start + middle + end).all(slip => slip is :space | :no_break_space) {
-    expect teams(parse(text)).keys() == ["Avon Town", "Brent"]
+    expect teams(parse(text).matches).keys() == ["Avon Town", "Brent"]
   } else {
     expect parse(text) fails BadLine { line: 3, mistake: :two_spellings(_, _) }
   }
@@ -128,7 +128,7 @@ test "teams whose names are merely alike stay apart" {
     ("Avon A", "Avon A'"),
     ("Avon 1-1", "Avon 11"),
   )
-  expect teams(parse("{header}{first},{second},1,0")).keys() == [first, second]
+  expect teams(parse("{header}{first},{second},1,0").matches).keys() == [first, second]
 }
 
 test "a match that makes no sense is refused" {
@@ -164,7 +164,7 @@ test "each mistake is put in words" {
       `"AVON" differs from the earlier "Avon" only in case, typography or hidden characters`,
     ),
   )
-  said: Text = "{parse("{header}{line}").size} matches" catch e { "{e}" }
+  said: Text = "{parse("{header}{line}").matches.size} matches" catch e { "{e}" }
   expect said == "line 2: {message}"
 }
 
@@ -211,17 +211,23 @@ test "wherever quotes stray, each line is a match or the file is refused" (stray
     }
   }
 
-  matches = parse(lines.map(cells => cells.join(",")).join("\n")) catch _ {
+  schedule = parse(lines.map(cells => cells.join(",")).join("\n")) catch _ {
     expect not strays.is_empty()
     return
   }
 
-  expect matches.size == 3
+  expect schedule.matches.size == 3
 }
 
 test "a quoted cell may hold a line break and commas, as a spreadsheet's may" {
   text = "home,away,home_goals,away_goals,notes\n"
     + "\"Avon\nTown\",Brent,2,0,\"Scorers:\nAsh, Birch\"\n"
     + "Brent,Calder,5,0,\"Ash, Birch, Cedar, Elm, Fir\"\n"
-  expect parse(text) == parse("{header}Avon Town,Brent,2,0\nBrent,Calder,5,0\n")
+  expect parse(text).matches == parse("{header}Avon Town,Brent,2,0\nBrent,Calder,5,0\n").matches
+}
+
+test "a match's line allows for blank lines, and for line breaks in cells" {
+  end = each("\n", "\r\n")
+  text = "\n{header}Avon,Brent,1,0\n\n\"Calder\nTown\",Avon,,\nBrent,Avon,,".replace("\n", end)
+  expect parse(text).lines == [3, 5, 7]
 }
