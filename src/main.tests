@@ -341,3 +341,23 @@ test "compare goes by the supplied points" with scenarios {
     expect result.stdout.lines()[3] == line
   })
 }
+
+// Writes the two files, with `keys` added to the rules.
+fn with_files(matches: Str, keys: Str, scene: fn()) {
+  scenarios.run(main, autostart: false, () => {
+    write_file("matches.csv", "home,away,home_goals,away_goals\n{matches}\n")
+    write_file(
+      "rules.json",
+      "\{\"tiebreakers\": [\"head_to_head_points\", \"goal_difference\"], {keys}}",
+    )
+    scene()
+  })
+}
+
+test "a misspelt name doesn't make a second team, if the teams are listed" with scenarios {
+  command = each("table", "captions", "compare --home Brent --away Alaves")
+  with_files("Alavés,Brent,1,0\nBrent,Alaves,,", `"teams": ["Alavés", "Brent"]`, () => {
+    expect run_command("{command} {inputs}")
+      == refused(`matches.csv: line 3: "Alaves" isn't among the teams in the rules`)
+  })
+}
