@@ -8,8 +8,9 @@ import ./forecast { MoreGoals }
 import ./live { LiveMatch }
 import ./old_display { OldModule }
 import ./ranking
-import ./rulebook { Rulebook }
+import ./rulebook { RulesFile }
 import ./season { Match, Schedule, Score }
+import ./slips
 
 // Shows a league table as it stands, with ties broken by mini-tables.
 data Options {
@@ -64,7 +65,7 @@ fn read_matches(file: cli.File) -> Schedule {
   schedule
 }
 
-fn read_rules(file: cli.File) -> Rulebook {
+fn read_rules(file: cli.File) -> RulesFile {
   text = io.read_text(file.path()) catch e { fail BadInput { message: "{e.unquoted()}" } }
   rulebook.parse(text) catch e { fail BadInput { message: "{file.text()}: {e}" } }
 }
@@ -86,11 +87,28 @@ fn run(options: Options) -> Text {
   }
 
   // Both tables always go by the rules that were supplied.
-  claim before OldModule.totals(_, rules) { read_rules(options.rules) returned rules }
-  claim before OldModule.order(_, rules) { read_rules(options.rules) returned rules }
+  claim before OldModule.totals(_, given) {
+    any read_rules(file) returned supplied {
+      file == options.rules and given == supplied.book.value
+    }
+  }
+
+  claim before OldModule.order(_, given) {
+    any read_rules(file) returned supplied {
+      file == options.rules and given == supplied.book.value
+    }
+  }
+
+  // If the teams are listed, every table is drawn up for exactly those teams.
+  claim before ranking.standings(counted, _) {
+    any read_rules(_) returned supplied {
+      if supplied.teams is some(listed) { slips.has_listed_teams(counted, listed) }
+    }
+  }
 
   matches = read_matches(options.matches).matches
-  book = read_rules(options.rules)
+  rules = read_rules(options.rules)
+  book = rules.book.value
   live_match = find_live_match(options, matches)
   score = options.score else Score { home: 0, away: 0 }
   heading = live_match.map(game => "As it stands: {game.scoreline(score)}\n\n") else ""

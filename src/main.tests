@@ -4,6 +4,7 @@ import random
 import server/scenarios { CommandResult, run_command, write_file }
 import ./model
 import ./old_display { OldModule, Totals }
+import ./rulebook { Rulebook }
 import ./samples { FewGoals, played, random_rules, round_robin }
 import ./season { Goals }
 

@@ -1,4 +1,5 @@
 // The competition's rules, which the crew supplies as JSON.
+import format { Flat }
 import json { Json }
 
 // What a rule compares. More is always better.
@@ -40,4 +41,9 @@ Rulebook is Json
 // The rules in the order that they're tried. Points always come first.
 pub fn Rulebook.rules(self) -> List<Rule> { [Rule.points] + @tiebreakers }
 
-pub fn parse(text: Str) -> Rulebook { json.decode_strict<Rulebook>(text) }
+// What's only for catching slips stays out of the Rulebook, so that it can't change a table.
+pub data RulesFile { book: Flat<Rulebook>, teams: List<Text>? }
+
+RulesFile is Json { null_is_none = false }
+
+pub fn parse(text: Str) -> RulesFile { json.decode_strict<RulesFile>(text) }

@@ -1,10 +1,11 @@
 test "tiebreakers keep their order, after points" {
-  book = parse(`{"tiebreakers": ["head_to_head_points", "wins"]}`)
+  book = parse(`{"tiebreakers": ["head_to_head_points", "wins"]}`).book.value
   expect book.rules() == [:points, :head_to_head_points, :wins]
   expect (book.win, book.draw) == (3, 1)
 }
 
-expect parse(`{"win": 2, "tiebreakers": []}`) == Rulebook { win: 2, draw: 1, tiebreakers: [] }
+expect parse(`{"win": 2, "tiebreakers": []}`).book.value
+  == Rulebook { win: 2, draw: 1, tiebreakers: [] }
 
 test "a slip in the rules is refused, and never ignored" {
   text = each(
@@ -13,6 +14,10 @@ test "a slip in the rules is refused, and never ignored" {
     `{"win": 1, "draw": 3, "tiebreakers": []}`,
     `{"draw": -1, "tiebreakers": []}`,
     `{}`,
+    `{"team": ["A", "B"], "tiebreakers": []}`,
+    `{"teams": "A, B", "tiebreakers": []}`,
+    `{"teams": ["A", 2], "tiebreakers": []}`,
+    `{"teams": null, "tiebreakers": []}`,
   )
   expect parse(text) fails json.Error { .. }
 }

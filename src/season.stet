@@ -33,6 +33,8 @@ pub fn teams(matches: [Match]) -> Set<Text> {
     result.has(team) == matches.any(game => game.home == team or game.away == team)
   }
 
+  claim every game in matches { result.has(game.home) and result.has(game.away) }
+
   var names = Set<Text>()
   for game in matches {
     names.add(game.home)
@@ -149,6 +151,20 @@ fn may_hide_a_line(row: [Text]) -> Bool {
 
 // A file's matches, and the line that each one starts on.
 pub data Schedule { matches: List<Match>, lines: List<Int> } where lines.size == matches.size
+
+pub spec fn has_one_spelling_each(matches: [Match]) -> Bool {
+  every first in matches {
+    every second in matches {
+      is_one_spelling(first.home, second.home)
+        and is_one_spelling(first.home, second.away)
+        and is_one_spelling(first.away, second.away)
+    }
+  }
+}
+
+spec fn is_one_spelling(first: Str, second: Str) -> Bool {
+  if team_key(first) == team_key(second) { first == second }
+}
 
 pub fn parse(text: Str) -> Schedule {
   var reader = csv.named_reader(text, ','), spellings = Spellings {}
