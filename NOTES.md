@@ -1,9 +1,8 @@
 # Notes
 
 ## Open questions
-- **Should the crew supply a list of the teams, or of the fixtures?** Without one, a slip such as
-  Alaves for Alavés makes a second team, and a line that's pasted twice counts twice, with no
-  warning.
+- **Should the crew supply a list of the fixtures?** Without one, a line that's pasted twice counts
+  twice, with no warning.
 
 ## Rules that must always hold
 1. Every team appears in the table exactly once.
@@ -13,6 +12,7 @@
 5. The totals are the old module's, and nobody is placed above a team with more points.
 6. A scoreline is marked wrong when the old display would misplace a team, and only then.
 7. If the old module fails or lists the wrong teams, nothing is shown, and the exit code isn't 0.
+8. When the teams are listed, any table shows exactly those teams, once each.
 
 ## Other rules
 - After any split, the teams that are still tied start again from the first rule, with a mini-table

@@ -60,9 +60,9 @@ isn't a failure.
 
 **The matches** are [CSV](example/matches.csv), with the columns `home`, `away`, `home_goals` and
 `away_goals`. Leave the goals blank for the live match, and for any that hasn't started. For a match
-in progress at another ground, put in its current score. Spell each team the same way throughout, as
-another spelling may be taken for another team. For `compare`, list the matches in the order that
-the old display has them, since its mistakes depend on that.
+in progress at another ground, put in its current score. Spell each team the same way throughout.
+For `compare`, list the matches in the order that the old display has them, since its mistakes
+depend on that.
 
 **The rules** are [JSON](example/rules.json): the points for a `win` and a `draw` (3 and 1 by
 default), and the `tiebreakers` in order.
@@ -77,6 +77,17 @@ default), and the `tiebreakers` in order.
 
 A tie is split by the first rule that tells any of its teams apart. Teams that are still tied start
 again from the first rule, with a mini-table of just their own matches.
+
+### Catching slips
+
+The rules may also say what the matches should look like. Every command then refuses a file that
+doesn't fit.
+
+**`teams`** lists the league's teams, in any order. Each name in the matches has to be on the list,
+and each team has to be on it just once, and have a match, played or not. As in `--home` and
+`--away`, case, typography and extra spaces don't matter, and the output has the matches' spelling.
+*Without `teams`, a misspelt name, such as Alaves for Alavés, goes unnoticed and makes a second
+team.*
 
 ## How far to trust it
 

@@ -1,4 +1,5 @@
 {
+  "teams": ["Avon", "Brent", "Calder", "Derwent"],
   "win": 3,
   "draw": 1,
   "tiebreakers": [

@@ -70,6 +70,19 @@ fn read_rules(file: cli.File) -> RulesFile {
   rulebook.parse(text) catch e { fail BadInput { message: "{file.text()}: {e}" } }
 }
 
+fn check_for_slips(options: Options, schedule: Schedule, rules: RulesFile) {
+  {
+    if rules.teams is some(listed) { slips.check_teams(schedule, listed) }
+  } catch failure {
+    fail BadInput {
+      message: match failure {
+        season.BadLine(e) => "{options.matches.text()}: {e}"
+        slips.BadList(e) => "{options.rules.text()}: {e}"
+      },
+    }
+  }
+}
+
 fn find_live_match(options: Options, matches: [Match]) -> LiveMatch? {
   home = try options.home
   away = try options.away
@@ -106,8 +119,10 @@ fn run(options: Options) -> Text {
     }
   }
 
-  matches = read_matches(options.matches).matches
+  schedule = read_matches(options.matches)
   rules = read_rules(options.rules)
+  check_for_slips(options, schedule, rules)
+  matches = schedule.matches
   book = rules.book.value
   live_match = find_live_match(options, matches)
   score = options.score else Score { home: 0, away: 0 }

@@ -5,7 +5,7 @@ import server/scenarios { CommandResult, run_command, write_file }
 import ./model
 import ./old_display { OldModule, Totals }
 import ./rulebook { Rulebook }
-import ./samples { FewGoals, played, random_rules, round_robin }
+import ./samples { FewGoals, played, random_rules, round_robin, usual_rules }
 import ./season { Goals }
 
 const example_matches: [u8] = embed "../example/matches.csv"
@@ -86,6 +86,7 @@ test "level teams share a marked place" with scenarios {
     """
   with_example(() => {
     write_file("matches.csv", "home,away,home_goals,away_goals\nCalder,Avon,,\nAvon,Brent,,\n")
+    write_file("rules.json", json.encode(usual_rules))
     expect run_command("table {live_inputs}") == printed(expected)
   })
 }
@@ -361,4 +362,28 @@ test "a misspelt name doesn't make a second team, if the teams are listed" with 
     expect run_command("{command} {inputs}")
       == refused(`matches.csv: line 3: "Alaves" isn't among the teams in the rules`)
   })
+}
+
+test "a mistake in the list of teams is refused, with the team's name" with scenarios {
+  (teams, message) = each(
+    (`["Avon", "Brent", "Calder"]`, `"Calder" is listed among the teams, but is in no match`),
+    (`["Avon", "Brent", "AVON"]`, `a team is listed twice, as "Avon" and "AVON"`),
+  )
+  with_files("Avon,Brent,1,0", "\"teams\": {teams}", () => {
+    expect run_command("captions {inputs}") == refused("rules.json: {message}")
+  })
+}
+
+test "the table keeps the matches' spelling, and not the list's" with scenarios {
+  expected = """
+    Pos  Team          P  W  D  L  GF  GA  GD  Pts
+      1  KäPa          1  1  0  0   2   0  +2    3
+      2  Queen's Park  0  0  0  0   0   0   0    0
+      3  KaPa          1  0  0  1   0   2  -2    0
+    """
+  with_files(
+    "KäPa,KaPa,2,0\nKaPa,Queen's Park,,",
+    `"teams": ["queen’s  park", "KAPA", "KäPa"]`,
+    () => { expect run_command("table {inputs}") == printed(expected) },
+  )
 }

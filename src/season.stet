@@ -54,6 +54,7 @@ pub type Mistake =
   | plays_itself
   | half_a_score
   | swallows_a_line
+  | unlisted(Text)
 
 pub data BadLine { line: Int, mistake: Mistake }
 
@@ -69,6 +70,7 @@ pub BadLine is Shown {
       :plays_itself => "a team can't play itself"
       :half_a_score => "give both teams' goals, or neither"
       :swallows_a_line => "a quote runs on into a later line, and may hide a match"
+      :unlisted(name) => "\"{name}\" isn't among the teams in the rules"
     }
 
     "line {@line}: {reason}"
@@ -119,6 +121,8 @@ pub fn team_key(name: Str) -> Text {
 // twice.
 type Spellings { by_key: Map<Text, Text> = Map() }
 
+spec fn Spellings.has(self, name: Text) -> Bool { @by_key.get(team_key(name)) == name }
+
 fn Spellings.check(edit self, cell: Str) -> Text {
   name = unicode.words(cell).join(" ")
   key = team_key(name)
@@ -150,7 +154,9 @@ fn may_hide_a_line(row: [Text]) -> Bool {
 }
 
 // A file's matches, and the line that each one starts on.
-pub data Schedule { matches: List<Match>, lines: List<Int> } where lines.size == matches.size
+pub type Schedule { pub readonly matches: List<Match>, pub readonly lines: List<Int> }
+  where lines.size == matches.size
+  claim has_one_spelling_each(@matches)
 
 pub spec fn has_one_spelling_each(matches: [Match]) -> Bool {
   every first in matches {
@@ -177,6 +183,8 @@ pub fn parse(text: Str) -> Schedule {
 
   reader.rename_columns(name => name.trim().lower_ascii())
   while reader.next() {
+    invariant every game in matches { spellings.has(game.home) and spellings.has(game.away) }
+
     if may_hide_a_line(reader.row) {
       fail BadLine { line: reader.line, mistake: :swallows_a_line }
     }

@@ -1,5 +1,16 @@
 // Catches the slips in the matches that only the rules file can show up.
-import ./season { Match, team_key }
+import ./season { BadLine, Match, Schedule, team_key }
+
+pub type BadList = has_twice(Text, Text) | has_no_match(Text)
+
+pub BadList is Shown {
+  fn text(self) -> Text {
+    match self {
+      :has_twice(first, second) => "a team is listed twice, as \"{first}\" and \"{second}\""
+      :has_no_match(team) => "\"{team}\" is listed among the teams, but is in no match"
+    }
+  }
+}
 
 // Every name in the matches is a listed team's, and each listed team goes by exactly one of them.
 pub spec fn has_listed_teams(matches: [Match], listed: [Text]) -> Bool {
@@ -24,4 +35,43 @@ pub proof fn table_has_listed_teams(shown: [Text], matches: [Match], listed: [Te
   prove every game in matches { shown.has(game.home) and shown.has(game.away) }
   prove names.all_distinct(name => name)
   permutation_distinct(shown, names, name => name)
+}
+
+pub fn check_teams(schedule: Schedule, listed: [Text]) {
+  claim succeeds
+    == (listed.all_distinct(team => team_key(team)) and has_listed_teams(schedule.matches, listed))
+
+  var by_key = Map<Text, Text>()
+  for at, team in listed {
+    invariant every key: Text {
+      by_key.has(key) == listed[..at].any(each => team_key(each) == key)
+    }
+
+    invariant listed[..at].all_distinct(each => team_key(each))
+
+    key = team_key(team)
+    if by_key.get(key) is some(first) { fail BadList.has_twice(first, team) }
+    by_key[key] = team
+  }
+
+  names = season.teams(schedule.matches).keys()
+  prove every name in names {
+    schedule.matches.any(game => game.home == name or game.away == name)
+  }
+
+  prove every game in schedule.matches { names.has(game.home) and names.has(game.away) }
+  if names.first_where(name => not by_key.has(team_key(name))) is some(name) {
+    at = schedule.matches.find_where(game => game.home == name or game.away == name)
+      else panic("every name is from a match")
+    fail BadLine { line: schedule.lines[at], mistake: :unlisted(name) }
+  }
+
+  playing = Set.of(names.map(name => team_key(name)))
+  prove every game in schedule.matches {
+    playing.has(team_key(game.home)) and playing.has(team_key(game.away))
+  }
+
+  if listed.first_where(team => not playing.has(team_key(team))) is some(team) {
+    fail BadList.has_no_match(team)
+  }
 }

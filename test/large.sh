@@ -3,7 +3,10 @@
 # other, so that each rule is tried on a mini-table of the whole league.
 set -eu
 teams=${TEAMS:-100}
-cp "$(dirname "$0")/../example/rules.json" .
+
+# The example's rules, with this league's teams.
+names=$(seq -s , -f '"Team %g"' "$teams")
+sed "s/\"teams\": .*/\"teams\": [$names],/" "$(dirname "$0")/../example/rules.json" > rules.json
 
 awk -v teams="$teams" 'BEGIN {
   print "home,away,home_goals,away_goals"

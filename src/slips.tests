@@ -1,0 +1,39 @@
+fn schedule_of(lines: Str) -> Schedule { season.parse("home,away,home_goals,away_goals\n{lines}") }
+
+test "a name that isn't listed is refused at its first line, at home or away" {
+  line = each("Alaves,Brent,,", "Brent,Alaves,0,0")
+  schedule = schedule_of("Alavés,Brent,1,0\n\n{line}\n{line}")
+  expect check_teams(schedule, ["Alavés", "Brent"]) fails BadLine {
+    line: 4,
+    mistake: :unlisted("Alaves"),
+  }
+}
+
+test "an empty list lets no team in" {
+  expect check_teams(schedule_of("Avon,Brent,,"), []) fails BadLine {
+    line: 2,
+    mistake: :unlisted("Avon"),
+  }
+}
+
+test "a listed team needs a match, but not a result" {
+  expect check_teams(schedule_of("Avon,Brent,,"), ["Brent", "Avon"]) succeeds
+  expect check_teams(schedule_of("Avon,Brent,,"), [
+    "Avon", "Calder", "Brent",
+  ]) fails BadList.has_no_match("Calder")
+  expect check_teams(schedule_of("Avon,Brent,,"), [
+    "Avon", "Brent", " ",
+  ]) fails BadList.has_no_match(" ")
+}
+
+test "a team may be listed in any spelling that --home takes, but only once" {
+  (name, listed) = each(
+    ("Avon", "Avon"),
+    ("Beşiktaş", "BEŞİKTAŞ"),
+    ("Queen's Park", " queen’s  park"),
+    ("Av\u{ad}on", "Avon"),
+  )
+  schedule = schedule_of("{name},Brent,,")
+  expect check_teams(schedule, [listed, "Brent"]) succeeds
+  expect check_teams(schedule, [name, "Brent", listed]) fails BadList.has_twice(name, listed)
+}
