@@ -387,3 +387,21 @@ test "the table keeps the matches' spelling, and not the list's" with scenarios 
     () => { expect run_command("table {inputs}") == printed(expected) },
   )
 }
+
+test "a line that's pasted twice doesn't count twice, if there's a fixture limit" with scenarios {
+  command = each("table", "captions")
+  with_files("Avon,Brent,1,0\nAvon,Brent,1,0", `"fixture_limit": 1`, () => {
+    expect run_command("{command} {inputs}") == refused(
+      "matches.csv: line 3: Avon v Brent is listed more often than the fixture limit of 1"
+    )
+  })
+}
+
+test "nor does the live match, if it's also there with a score" with scenarios {
+  command = each("table", "captions", "compare")
+  with_files("Avon,Brent,,\nBrent,Calder,0,0\nAvon,Brent,2,1", `"fixture_limit": 1`, () => {
+    expect run_command("{command} {inputs} --home Avon --away Brent") == refused(
+      "matches.csv: line 4: Avon v Brent is listed more often than the fixture limit of 1"
+    )
+  })
+}
