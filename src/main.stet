@@ -119,6 +119,13 @@ fn run(options: Options) -> Text {
     }
   }
 
+  // If there's a fixture limit, no table counts a fixture more often, the live match included.
+  claim before ranking.standings(counted, _) {
+    any read_rules(_) returned supplied {
+      if supplied.fixture_limit is some(limit) { slips.is_within_limit(counted, limit) }
+    }
+  }
+
   schedule = read_matches(options.matches)
   rules = read_rules(options.rules)
   check_for_slips(options, schedule, rules)

@@ -41,8 +41,11 @@ Rulebook is Json
 // The rules in the order that they're tried. Points always come first.
 pub fn Rulebook.rules(self) -> List<Rule> { [Rule.points] + @tiebreakers }
 
+// The most lines that may have the same home team and the same away team.
+pub type FixtureLimit = Int where it >= 1
+
 // What's only for catching slips stays out of the Rulebook, so that it can't change a table.
-pub data RulesFile { book: Flat<Rulebook>, teams: List<Text>? }
+pub data RulesFile { book: Flat<Rulebook>, teams: List<Text>?, fixture_limit: FixtureLimit? }
 
 RulesFile is Json { null_is_none = false }
 

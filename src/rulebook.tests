@@ -21,3 +21,16 @@ test "a slip in the rules is refused, and never ignored" {
   )
   expect parse(text) fails json.Error { .. }
 }
+
+test "a fixture limit is a whole number of at least 1" {
+  limit = each(1, 2, 1_000_000)
+  expect parse("\{\"fixture_limit\": {limit}, \"tiebreakers\": []}").fixture_limit == limit
+}
+
+test "and anything else is refused" {
+  limit = each("0", "-1", "1.5", `"1"`, "true", "null", "[1]")
+  expect parse("\{\"fixture_limit\": {limit}, \"tiebreakers\": []}") fails json.Error {
+    path: "fixture_limit",
+    ..,
+  }
+}

@@ -75,3 +75,14 @@ pub fn check_teams(schedule: Schedule, listed: [Text]) {
     fail BadList.has_no_match(team)
   }
 }
+
+// How many of the matches have these teams at home and away, with a score or without.
+spec fn times_listed(home: Text, away: Text, matches: [Match]) -> Int {
+  matches.count(game => game.home == home and game.away == away)
+}
+
+pub spec fn is_within_limit(matches: [Match], limit: Int) -> Bool {
+  every home: Text {
+    every away: Text { times_listed(home, away, matches) <= limit }
+  }
+}
