@@ -1,8 +1,7 @@
 # Notes
 
 ## Open questions
-- **Should the crew supply a list of the fixtures?** Without one, a line that's pasted twice counts
-  twice, with no warning.
+None.
 
 ## Rules that must always hold
 1. Every team appears in the table exactly once.
@@ -13,6 +12,8 @@
 6. A scoreline is marked wrong when the old display would misplace a team, and only then.
 7. If the old module fails or lists the wrong teams, nothing is shown, and the exit code isn't 0.
 8. When the teams are listed, any table shows exactly those teams, once each.
+9. When there's a fixture limit, no table counts a fixture more often than that, the live match
+   included.
 
 ## Other rules
 - After any split, the teams that are still tied start again from the first rule, with a mini-table
@@ -28,7 +29,9 @@
   "splits level teams", unless it also has teams "out of order".
 - A team with no result yet is in the table, with no points. A loss earns nothing, and there are no
   points deductions.
-- Two teams may meet any number of times, so a repeated line counts as another match.
+- A repeated line counts as another match, unless it goes over `fixture_limit`.
+- To do without `teams` or `fixture_limit`, leave it out. A `null` is refused, as is a limit that's
+  written as `1.0`, and an empty list lets no team in.
 - The live match has to be in the file with no score. If it's there more than once, it's the first.
   Case, typography, extra spaces and hidden characters don't matter in `--home` and `--away`, and
   `--score` is 0-0 if it's left out.

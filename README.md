@@ -87,7 +87,12 @@ doesn't fit.
 and each team has to be on it just once, and have a match, played or not. As in `--home` and
 `--away`, case, typography and extra spaces don't matter, and the output has the matches' spelling.
 *Without `teams`, a misspelt name, such as Alaves for Alavés, goes unnoticed and makes a second
-team.*
+team.* The list can't catch a slip that spells another listed team, as KaPa does for KäPa.
+
+**`fixture_limit`** is the most lines that may have the same home team and the same away team, with
+a score or without. It's a whole number of at least 1, and the return match is a different fixture.
+*Without `fixture_limit`, a line that's pasted twice goes unnoticed and counts twice.* A repeat that
+stays within the limit still counts, so it helps to list the matches that are still to come.
 
 ## How far to trust it
 

@@ -1,5 +1,6 @@
 {
   "teams": ["Avon", "Brent", "Calder", "Derwent"],
+  "fixture_limit": 1,
   "win": 3,
   "draw": 1,
   "tiebreakers": [

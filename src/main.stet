@@ -73,6 +73,7 @@ fn read_rules(file: cli.File) -> RulesFile {
 fn check_for_slips(options: Options, schedule: Schedule, rules: RulesFile) {
   {
     if rules.teams is some(listed) { slips.check_teams(schedule, listed) }
+    if rules.fixture_limit is some(limit) { slips.check_fixtures(schedule, limit) }
   } catch failure {
     fail BadInput {
       message: match failure {
@@ -140,6 +141,7 @@ fn run(options: Options) -> Text {
     :captions => heading + display.caption_lines(ranking.standings(as_it_stands, book))
     :compare(compare) => {
       game = live_match else fail BadInput { message: "compare needs --home and --away" }
+      proof slips.live_score_keeps_teams(game, rules.teams else [])
       outcomes = forecast.outcomes(game, book, score, compare.more.goals)
       heading + display.forecast_report(game, outcomes)
     }

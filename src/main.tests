@@ -405,3 +405,27 @@ test "nor does the live match, if it's also there with a score" with scenarios {
     )
   })
 }
+
+test "the return match is a different fixture" with scenarios {
+  expected = """
+    As it stands: Brent 2-0 Avon
+
+    Pos  Team   P  W  D  L  GF  GA  GD  Pts
+      1  Brent  2  1  0  1   2   1  +1    3
+      2  Avon   2  1  0  1   1   2  -1    3
+    """
+  with_files(
+    "Avon,Brent,1,0\nBrent,Avon,,",
+    `"teams": ["Brent", "Avon"], "fixture_limit": 1`,
+    () => {
+      expect run_command("table {inputs} --home Brent --away Avon --score 2-0") == printed(expected)
+    },
+  )
+}
+
+test "a fixture counts as often as the limit allows" with scenarios {
+  with_files("Avon,Brent,1,0\nAvon,Brent,1,0\nBrent,Avon,,", `"fixture_limit": 2`, () => {
+    expect run_command("captions {inputs}")
+      == printed("Avon are 1st with 6 points.\nBrent are 2nd with 0 points.")
+  })
+}

@@ -1,5 +1,7 @@
 // Catches the slips in the matches that only the rules file can show up.
-import ./season { BadLine, Match, Schedule, team_key }
+import ./live { LiveMatch }
+import ./rulebook { FixtureLimit }
+import ./season { BadLine, Match, Schedule, Score, team_key }
 
 pub type BadList = has_twice(Text, Text) | has_no_match(Text)
 
@@ -14,6 +16,7 @@ pub BadList is Shown {
 
 // Every name in the matches is a listed team's, and each listed team goes by exactly one of them.
 pub spec fn has_listed_teams(matches: [Match], listed: [Text]) -> Bool {
+  opaque
   matches.all(game => is_among(game.home, listed) and is_among(game.away, listed))
     and listed.all(team => matches.any(game => is_among(team, [game.home, game.away])))
     and season.has_one_spelling_each(matches)
@@ -35,6 +38,12 @@ pub proof fn table_has_listed_teams(shown: [Text], matches: [Match], listed: [Te
   prove every game in matches { shown.has(game.home) and shown.has(game.away) }
   prove names.all_distinct(name => name)
   permutation_distinct(shown, names, name => name)
+}
+
+pub proof fn live_score_keeps_teams(game: LiveMatch, listed: [Text]) {
+  claim every score: Score {
+    if has_listed_teams(game.listed(), listed) { has_listed_teams(game.listed_with(score), listed) }
+  }
 }
 
 pub fn check_teams(schedule: Schedule, listed: [Text]) {
@@ -66,6 +75,8 @@ pub fn check_teams(schedule: Schedule, listed: [Text]) {
     fail BadLine { line: schedule.lines[at], mistake: :unlisted(name) }
   }
 
+  prove every name in names { is_among(name, listed) }
+  prove schedule.matches.all(game => is_among(game.home, listed) and is_among(game.away, listed))
   playing = Set.of(names.map(name => team_key(name)))
   prove every game in schedule.matches {
     playing.has(team_key(game.home)) and playing.has(team_key(game.away))
@@ -84,5 +95,27 @@ spec fn times_listed(home: Text, away: Text, matches: [Match]) -> Int {
 pub spec fn is_within_limit(matches: [Match], limit: Int) -> Bool {
   every home: Text {
     every away: Text { times_listed(home, away, matches) <= limit }
+  }
+}
+
+pub fn check_fixtures(schedule: Schedule, limit: FixtureLimit) {
+  claim succeeds == is_within_limit(schedule.matches, limit)
+
+  var times = Map<(Text, Text), Int>()
+  for at, game in schedule.matches {
+    invariant every home: Text {
+      every away: Text {
+        (times.get((home, away)) else 0) == times_listed(home, away, schedule.matches[..at])
+      }
+    }
+
+    invariant is_within_limit(schedule.matches[..at], limit)
+
+    edit so_far = times.get_or_insert((game.home, game.away), 0)
+    if so_far == limit {
+      fail BadLine { line: schedule.lines[at], mistake: :over_limit(game.home, game.away, limit) }
+    }
+
+    so_far += 1
   }
 }

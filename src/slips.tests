@@ -37,3 +37,15 @@ test "a team may be listed in any spelling that --home takes, but only once" {
   expect check_teams(schedule, [listed, "Brent"]) succeeds
   expect check_teams(schedule, [name, "Brent", listed]) fails BadList.has_twice(name, listed)
 }
+
+test "a fixture is refused at the first line that's one too many" {
+  // Lines 2, 6, 7 and 8 are one fixture, and lines 3 and 5 are its return match.
+  schedule = schedule_of("A,B,1,0\nB,A,,\nA,C,,\nB,A,0,0\nA,B,,\n A ,B,2,2\nA,B,1,0")
+  (limit, line, home, away) = each((1, 5, "B", "A"), (2, 7, "A", "B"), (3, 8, "A", "B"))
+  expect check_fixtures(schedule, limit) fails BadLine {
+    line,
+    mistake: :over_limit(home, away, limit),
+  }
+
+  expect check_fixtures(schedule, 4) succeeds
+}
