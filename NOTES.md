@@ -14,6 +14,8 @@ None.
 8. When the teams are listed, any table shows exactly those teams, once each.
 9. When there's a fixture limit, no table counts a fixture more often than that, the live match
    included.
+10. `teams` and `fixture_limit` only ever refuse. Files that pass them get exactly the answer that
+    they'd get without them.
 
 ## Other rules
 - After any split, the teams that are still tied start again from the first rule, with a mini-table

@@ -5,7 +5,7 @@ import server/scenarios { CommandResult, run_command, write_file }
 import ./model
 import ./old_display { OldModule, Totals }
 import ./rulebook { Rulebook }
-import ./samples { FewGoals, played, random_rules, round_robin, usual_rules }
+import ./samples { Club, FewGoals, played, random_rules, round_robin, unplayed, usual_rules }
 import ./season { Goals }
 
 const example_matches: [u8] = embed "../example/matches.csv"
@@ -226,9 +226,8 @@ fn MatchDay.ending(self, home_goals: Goals, away_goals: Goals) -> List<Match> {
   matches
 }
 
-// The lines that a command prints below its heading. Each has one space between its columns, and is
-// cut off after its first sentence.
-fn MatchDay.lines_printed(self, command: Str) -> List<Text> {
+// Runs a command, with `keys` put at the start of the rules.
+fn MatchDay.run(self, command: Str, keys: Str = "") -> CommandResult {
   var csv = "home,away,home_goals,away_goals\n"
   for game in @matches {
     goals = game.score.map(score => "{score.home},{score.away}") else ","
@@ -236,9 +235,15 @@ fn MatchDay.lines_printed(self, command: Str) -> List<Text> {
   }
 
   write_file("matches.csv", csv)
-  write_file("rules.json", json.encode(@book))
+  write_file("rules.json", "\{{keys}{json.encode(@book).trim_prefix("\{")}")
   game = @matches[@live_at]
-  result = run_command("{command} {inputs} --home {game.home} --away {game.away}")
+  run_command("{command} {inputs} --home {game.home} --away {game.away}")
+}
+
+// The lines that a command prints below its heading. Each has one space between its columns, and is
+// cut off after its first sentence.
+fn MatchDay.lines_printed(self, command: Str) -> List<Text> {
+  result = @run(command)
   expect result.exit_code == 0 and result.stderr == ""
   result.stdout.lines()[1..]
     .filter(line => not line.is_empty())
@@ -427,5 +432,42 @@ test "a fixture counts as often as the limit allows" with scenarios {
   with_files("Avon,Brent,1,0\nAvon,Brent,1,0\nBrent,Avon,,", `"fixture_limit": 2`, () => {
     expect run_command("captions {inputs}")
       == printed("Avon are 1st with 6 points.\nBrent are 2nd with 0 points.")
+  })
+}
+
+// A close-run league with up to two lines repeated, and each key either left out, right or a little
+// wrong.
+test "the keys refuse what the model does, and change no other answer" (seed: u64) with scenarios {
+  var rng = random.new(seed), day = match_day(seed), keys = ""
+  for _ in 0..rng.below(3) {
+    again = day.matches[rng.below(day.matches.size)]
+    day.matches.push(if rng.below(3) == 0 { unplayed(again.away, again.home) } else { again })
+  }
+
+  var teams = Club.all.map(club => club.name.upper_ascii())
+  rng.shuffle(edit teams)
+  match rng.below(8) {
+    0 => _ = teams.pop()
+    1 => teams.push("F")
+    2 => teams.push("a")
+    else => {}
+  }
+
+  has_list = rng.below(4) > 0
+  limit = rng.below(4)
+  if has_list { keys.add("\"teams\": {json.encode(teams)}, ") }
+  if limit > 0 { keys.add("\"fixture_limit\": {limit}, ") }
+  fits = (not has_list or model.has_teams(day.matches, teams))
+    and (limit == 0 or model.most_repeats(day.matches) <= limit)
+
+  scenarios.run(main, autostart: false, () => {
+    for command in ["table --score 2-1", "captions", "compare --more 1"] {
+      result = day.run(command, keys)
+      if fits {
+        expect result.exit_code == 0 and result == day.run(command)
+      } else {
+        expect result.exit_code == 2 and result.stdout == ""
+      }
+    }
   })
 }

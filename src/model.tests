@@ -120,3 +120,15 @@ pub fn record(team: Str, matches: [Match], book: Rulebook) -> Text {
   "{wins + draws + losses} {wins} {draws} {losses} {scored} {conceded} "
     + "{sign}{scored - conceded} {wins * book.win + draws * book.draw}"
 }
+
+// Whether the list is the matches' teams, once each. The model knows no spelling but ASCII's case.
+pub fn has_teams(matches: [Match], listed: [Text]) -> Bool {
+  listed.map(team => team.lower_ascii()).sorted()
+    == teams_in(matches).map(team => team.lower_ascii()).sorted()
+}
+
+// The most lines that have the same home team and the same away team.
+pub fn most_repeats(matches: [Match]) -> Int {
+  fixtures = matches.map(game => (game.home, game.away))
+  fixtures.map(fixture => fixtures.count(other => other == fixture)).max() else 0
+}
