@@ -4,21 +4,24 @@
 set -eu
 teams=${TEAMS:-100}
 
-# The example's rules, with this league's teams.
-names=$(seq -s , -f '"Team %g"' "$teams")
-sed "s/\"teams\": .*/\"teams\": [$names],/" "$(dirname "$0")/../example/rules.json" > rules.json
+# Writes the matches for that many teams, and the example's rules with those teams listed.
+league() {
+  awk -v teams="$1" 'BEGIN {
+    print "home,away,home_goals,away_goals"
+    for (home = 1; home <= teams; home++)
+      for (away = 1; away <= teams; away++)
+        if (home != away) print "Team " home ",Team " away "," (home == 1 && away == 2 ? "," : "1,0")
+  }' > matches.csv
 
-awk -v teams="$teams" 'BEGIN {
-  print "home,away,home_goals,away_goals"
-  for (home = 1; home <= teams; home++)
-    for (away = 1; away <= teams; away++)
-      if (home != away) print "Team " home ",Team " away "," (home == 1 && away == 2 ? "," : "1,0")
-}' > matches.csv
+  names=$(seq -s , -f '"Team %g"' "$1")
+  sed "s/\"teams\": .*/\"teams\": [$names],/" "$(dirname "$0")/../example/rules.json" > rules.json
+}
 
 standings() {
   "$PROGRAM" "$@" --matches matches.csv --rules rules.json --home 'Team 1' --away 'Team 2' > out
 }
 
+league "$teams"
 standings table --score 1-0
 test "$(grep -c '^ =1 ' out)" -eq "$teams"
 
@@ -27,3 +30,8 @@ test "$(grep -c "No rule separates them from $((teams - 1)) other teams" out)" -
 
 standings compare
 grep -q 'wrong on 16 of 16 scorelines' out
+
+# The most scorelines that may be asked for, on a season of a real size.
+league 20
+standings compare --more 20
+grep -q 'wrong on 441 of 441 scorelines' out
