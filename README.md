@@ -118,6 +118,11 @@ The live match and `compare`:
   are level. It's "out of order" exactly when the old display has a team above one with a better
   place. It gets as many corrections as there are misplaced teams, with their old places.
 
+The checks for slips, in every command and on every scoreline:
+- When the teams are listed, any table has exactly those teams, once each.
+- When there's a fixture limit, no table counts a fixture more often, the live match included.
+- Each check refuses a file just when it breaks that key's rule.
+
 The command doesn't exit with 0 after the older module has failed, or listed the wrong teams.
 
 The proofs start from the matches and rules as they were read, and stop before anything is put into
@@ -135,6 +140,8 @@ The older module lists each team in the matches exactly once. If it doesn't, no 
   to put points first.
 - **The input:** reading the files, deciding whether two names are one team's, and passing the
   matches and the options to each command.
+- **The checks for slips:** which line and which names a refusal gives, and that files that pass get
+  the same output as they would without the keys.
 - **The rules' names:** which figure each stands for, whether it's head-to-head, and reading that
   figure from the totals.
 - **The output:** the captions, the `=` and "joint" of level teams and the order that they're listed

@@ -40,6 +40,7 @@ pub proof fn table_has_listed_teams(shown: [Text], matches: [Match], listed: [Te
   permutation_distinct(shown, names, name => name)
 }
 
+// `run` needs this for the scorelines of `compare`.
 pub proof fn live_score_keeps_teams(game: LiveMatch, listed: [Text]) {
   claim every score: Score {
     if has_listed_teams(game.listed(), listed) { has_listed_teams(game.listed_with(score), listed) }

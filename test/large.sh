@@ -10,7 +10,8 @@ league() {
     print "home,away,home_goals,away_goals"
     for (home = 1; home <= teams; home++)
       for (away = 1; away <= teams; away++)
-        if (home != away) print "Team " home ",Team " away "," (home == 1 && away == 2 ? "," : "1,0")
+        if (home != away)
+          print "Team " home ",Team " away "," (home == 1 && away == 2 ? "," : "1,0")
   }' > matches.csv
 
   names=$(seq -s , -f '"Team %g"' "$1")
