@@ -6,9 +6,11 @@ None.
 ## Rules that must always hold
 1. Every team appears in the table exactly once.
 2. The order of the matches in the file never changes a team's place.
-3. A mini-table uses only the matches among the teams that are still tied.
-4. Teams are shown as level when no rule separates them, and only then.
-5. The totals are the old module's, and nobody is placed above a team with more points.
+3. A mini-table uses only the matches among the teams that are still tied. Teams stay tied until a
+   block ends.
+4. Teams are shown as level when no rule that's applied to them separates them, and only then.
+5. The totals are the old module's, less deductions, and nobody is placed above a team with more
+   points after deductions.
 6. A scoreline is marked wrong when the old display would misplace a team, and only then.
 7. If the old module fails or lists the wrong teams, nothing is shown, and the exit code isn't 0.
 8. When the teams are listed, any table shows exactly those teams, once each.
@@ -16,21 +18,32 @@ None.
    included.
 10. `teams` and `fixture_limit` only ever refuse. Files that pass them get exactly the answer that
     they'd get without them.
+11. Rules with no block, `start_again`, `min_meetings` or `deductions` get exactly the answers that
+    they got before there were such options.
+12. No mini-table decides a place before its teams have met as often as the rules ask.
+13. A deduction changes no figure but that team's overall points.
 
 ## Other rules
-- After any split, the teams that are still tied start again from the first rule, with a mini-table
-  of their own.
-- A mini-table counts even if its teams haven't all met. So mid-season a team can lose a tie to one
-  that it hasn't played.
-- The old display is given the supplied rules, so every difference comes from how it breaks ties.
+- Without `min_meetings`, a mini-table counts even if its teams haven't all met. So mid-season a
+  team can lose a tie to one that it hasn't played.
+- The old display is given the supplied points and tiebreakers, with each block opened out in order.
+  It knows nothing of `start_again`, `min_meetings` or `deductions`. `compare` judges only its
+  places, so it's "right" if a deduction moves nobody, though it would show too many points.
+- A caption has a sentence for each rule of a block that separates any of the teams still equal with
+  its own. It names only those, but its figures and its N are the whole mini-table's.
+- A caption says that a mini-table doesn't count yet once for each tie in which one was passed over.
+  One that the tie never reached, or had already gone past, wasn't passed over.
 - `compare` assumes that the old display runs the build's Python, and has the matches in the file's
   order. So its mistakes can change with either, though the proper places can't.
 - Level teams are listed in the order of their names' characters, and the next team skips the places
   that they share, as in 1, =2, =2, 4.
 - The old display can't show teams as level, so any level teams make it wrong. That's reported as
   "splits level teams", unless it also has teams "out of order".
-- A team with no result yet is in the table, with no points. A loss earns nothing, and there are no
-  points deductions.
+- A team with no result yet is in the table, with no points. A loss earns nothing.
+- An empty `deductions` deducts nothing. A deduction or a `min_meetings` that's written as `1.0` is
+  refused.
+- Only exactly 1 is a "point", so it's "-1 points". Captions and notes write points and deductions
+  with commas, as in 1,000.
 - A repeated line counts as another match, unless it goes over `fixture_limit`.
 - To do without `teams` or `fixture_limit`, leave it out. A `null` is refused, as is a limit that's
   written as `1.0`, and an empty list lets no team in.
