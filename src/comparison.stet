@@ -33,7 +33,7 @@ pub fn placings(matches: [Match], book: Rulebook) -> List<Placing> {
 
   claim if succeeds {
     any OldModule.order(given, rules) returned shown {
-      given == matches and rules == book and has_old_places(result, shown)
+      given == matches and rules.are_from(book) and has_old_places(result, shown)
     }
   }
 

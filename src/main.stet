@@ -101,15 +101,21 @@ fn run(options: Options) -> Text {
   }
 
   // Both tables always go by the rules that were supplied.
-  claim before OldModule.totals(_, given) {
+  claim before ranking.standings(_, given) {
     any read_rules(file) returned supplied {
       file == options.rules and given == supplied.book.value
     }
   }
 
+  claim before OldModule.totals(_, given) {
+    any read_rules(file) returned supplied {
+      file == options.rules and given.are_from(supplied.book.value)
+    }
+  }
+
   claim before OldModule.order(_, given) {
     any read_rules(file) returned supplied {
-      file == options.rules and given == supplied.book.value
+      file == options.rules and given.are_from(supplied.book.value)
     }
   }
 

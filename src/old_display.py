@@ -13,11 +13,11 @@ def as_tuples(matches):
     ]
 
 
-def totals(matches, book):
-    records = scoreboard.totals(as_tuples(matches), book.win, book.draw)
+def totals(matches, rules):
+    records = scoreboard.totals(as_tuples(matches), rules.win, rules.draw)
     return [Totals(team=team, **asdict(record)) for team, record in records.items()]
 
 
-def order(matches, book):
-    tiebreakers = [rule.value for rule in book.tiebreakers]
-    return scoreboard.standings(as_tuples(matches), tiebreakers, book.win, book.draw)
+def order(matches, rules):
+    tiebreakers = [rule.value for rule in rules.tiebreakers]
+    return scoreboard.standings(as_tuples(matches), tiebreakers, rules.win, rules.draw)

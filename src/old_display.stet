@@ -1,6 +1,6 @@
 // Calls the crew's older Python module, legacy/scoreboard.py, by way of old_display.py.
 import glue
-import ./rulebook { Rulebook }
+import ./rulebook { Points, Rule, Rulebook }
 import ./season { Match }
 
 // One team's season so far.
@@ -19,9 +19,22 @@ pub fn Totals.played(self) -> Int { @wins + @draws + @losses }
 
 pub fn Totals.goal_difference(self) -> Int { @goals_scored - @goals_conceded }
 
+// As much of the rules as the older module understands.
+pub data OldRules { win: Points, draw: Points, tiebreakers: List<Rule> }
+
+pub spec fn OldRules.are_from(self, book: Rulebook) -> Bool {
+  @win == book.win and @draw == book.draw and @tiebreakers == book.tiebreakers
+}
+
+fn rules_from(book: Rulebook) -> OldRules {
+  claim result.are_from(book)
+
+  OldRules { win: book.win, draw: book.draw, tiebreakers: book.tiebreakers }
+}
+
 pub port OldModule {
-  totals(matches: [Match], book: Rulebook) readonly -> List<Totals> fails glue.LibraryError
-  order(matches: [Match], book: Rulebook) readonly -> List<Text> fails glue.LibraryError
+  totals(matches: [Match], rules: OldRules) readonly -> List<Totals> fails glue.LibraryError
+  order(matches: [Match], rules: OldRules) readonly -> List<Text> fails glue.LibraryError
 }
 
 // The older module left out a team, repeated one or made one up.
@@ -46,11 +59,11 @@ pub fn totals(matches: [Match], book: Rulebook) -> List<Totals> {
 
   claim if succeeds {
     any OldModule.totals(given, rules) returned listed {
-      given == matches and rules == book and is_permutation(result, listed)
+      given == matches and rules.are_from(book) and is_permutation(result, listed)
     }
   }
 
-  by_name = OldModule.totals(matches, book).sorted_by(each => each.team[..])
+  by_name = OldModule.totals(matches, rules_from(book)).sorted_by(each => each.team[..])
   check_teams(by_name.map(each => each.team), matches)
   by_name
 }
@@ -59,7 +72,7 @@ pub fn totals(matches: [Match], book: Rulebook) -> List<Totals> {
 pub fn order(matches: [Match], book: Rulebook) -> List<Text> {
   claim if succeeds { is_permutation(result, season.teams(matches).keys()) }
 
-  teams = OldModule.order(matches, book)
+  teams = OldModule.order(matches, rules_from(book))
   check_teams(teams, matches)
   teams
 }

@@ -62,7 +62,7 @@ pub fn standings(matches: [Match], book: Rulebook) -> List<Row> {
   // The totals are the older module's, for these matches and these rules.
   claim if succeeds {
     any OldModule.totals(given, rules) returned league {
-      given == matches and rules == book and is_table_of(result, league, matches, book)
+      given == matches and rules.are_from(book) and is_table_of(result, league, matches, book)
     }
   }
 
