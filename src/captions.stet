@@ -1,6 +1,7 @@
 // Says in words why a team is where it is.
 import ./ranking { Row }
-import ./tiebreak { Entry, Split }
+import ./rulebook { Rule }
+import ./tiebreak { Split }
 
 // A caption has to fit on a screen, so it counts the teams in a longer list than this.
 const max_named = 4
@@ -10,7 +11,7 @@ pub fn caption(row: Row, rows: [Row]) -> Text {
   points = row.totals.points.with_noun("point", "points")
   var sentences: List<Text> = ["{team} are {position(row, rows)} with {points}."]
   for split in row.splits {
-    if split.rule is not :points { sentences.push(explain(split.value, team)) }
+    if split.step is not :single(:points) { sentences.append(explain(split.value, team)) }
   }
 
   level = row.level_with(rows)
@@ -36,32 +37,45 @@ table suffix(tens: Int, units: Int) -> Str {
   _ | _ => "th"
 }
 
-fn explain(split: Split, team: Str) -> Text {
-  figure = split.rule.figure
+// A sentence for each of the step's rules that separates the team from any that were still equal.
+fn explain(split: Split, team: Str) -> List<Text> {
   own = split.entries.first_where(entry => entry.totals.team == team)
     else panic("a team is in each of its own splits")
 
-  var above = List<Text>(), below = List<Text>()
-  for entry in split.entries.sorted_by(entry => -entry.value) {
-    rival = "{entry.totals.team} ({figure.show(entry.value)})"
-    if entry.value > own.value {
-      above.push(rival)
-    } else if entry.value < own.value {
-      below.push(rival)
+  var sentences = List<Text>()
+  for at, rule in split.step.rules() {
+    rivals = split.entries
+      .filter(
+        entry => entry.values[..at] == own.values[..at] and entry.values[at] != own.values[at]
+      )
+      .map(entry => (entry.totals.team, entry.values[at]))
+    if not rivals.is_empty() {
+      sentences.push(explain_rule(rule, split.entries.size, team, own.values[at], rivals))
     }
+  }
+
+  sentences
+}
+
+fn explain_rule(rule: Rule, tie_size: Int, team: Str, own: Int, rivals: [(Text, Int)]) -> Text {
+  figure = rule.figure
+  var above = List<Text>(), below = List<Text>()
+  for (name, value) in rivals.sorted_by(((_, value)) => -value) {
+    rival = "{name} ({figure.show(value)})"
+    if value > own { above.push(rival) } else { below.push(rival) }
   }
 
   var sides = List<Text>()
   if not above.is_empty() { sides.push("behind {list_teams(above)}") }
   if not below.is_empty() { sides.push("ahead of {list_teams(below)}") }
 
-  basis: Text = if split.rule.is_head_to_head {
-    "{figure.label} in a mini-table of {split.entries.size}"
+  basis: Text = if rule.is_head_to_head {
+    "{figure.label} in a mini-table of {tie_size}"
   } else {
     "overall {figure.label}"
   }
 
-  "On {basis}, {team} ({figure.show(own.value)}) are {sides.join(" but ")}."
+  "On {basis}, {team} ({figure.show(own)}) are {sides.join(" but ")}."
 }
 
 fn list_teams(teams: [Text]) -> Text {

@@ -60,7 +60,7 @@ test "a caption names the figure that decided" {
     (Rule.away_goals, "away goals, A (5) are ahead of B (0)"),
     (Rule.wins, "wins, A (1) are ahead of B (0)"),
   )
-  rows = ranking.standings(matches, Rulebook { tiebreakers: [rule] })
+  rows = ranking.standings(matches, Rulebook { tiebreakers: [:single(rule)] })
   expect caption(rows[0], rows) == "A are 1st with 3 points. On overall {reason}."
 }
 

@@ -25,7 +25,7 @@ test "the verdict matches the model" (games: List<Game>, book: Rulebook) {
 // Comparing two at a time is sound for ties of two, so this checks that Python and Stet mean the
 // same by each rule.
 test "the old display is only out of order when three or more teams are tied" {
-  book = Rulebook { tiebreakers: [each(rulebook.Rule.all)] }
+  book = Rulebook { tiebreakers: [:single(each(rulebook.Rule.all))] }
   for seed in 0..60 {
     teams = placings(round_robin(u64(seed)), book)
     points = teams.map(team => team.row.totals.points)

@@ -13,26 +13,26 @@ pub proof fn match_order_is_ignored(
   claim teams_above(team, tied, matches, book) == teams_above(team, tied, shuffled, book)
   decreases tied.size
 
-  prove every rule: Rule {
+  prove every step: Step {
     every other: Totals {
-      worth(rule, other, tied, matches, book) == worth(rule, other, tied, shuffled, book)
+      figures(step, other, tied, matches, book) == figures(step, other, tied, shuffled, book)
     }
   }
 
-  prove every rule: Rule {
-    separates(rule, tied, matches, book) == separates(rule, tied, shuffled, book)
+  prove every step: Step {
+    separates(step, tied, matches, book) == separates(step, tied, shuffled, book)
   }
 
-  prove deciding_rule(tied, matches, book) == deciding_rule(tied, shuffled, book)
+  prove deciding_step(tied, matches, book) == deciding_step(tied, shuffled, book)
 
-  rule = deciding_rule(tied, matches, book) else return
+  step = deciding_step(tied, matches, book) else return
   equal_values_divide_alike(
     team,
     tied,
-    other => worth(rule, other, tied, matches, book),
-    other => worth(rule, other, tied, shuffled, book),
+    other => figures(step, other, tied, matches, book),
+    other => figures(step, other, tied, shuffled, book),
   )
-  match_order_is_ignored(team, left_with(team, rule, tied, matches, book), matches, shuffled, book)
+  match_order_is_ignored(team, left_with(team, step, tied, matches, book), matches, shuffled, book)
 }
 
 // Nor does the order of the totals, which the older module lists as the teams come in the matches.
@@ -47,12 +47,12 @@ pub proof fn team_order_is_ignored(
   claim teams_above(team, tied, matches, book) == teams_above(team, relisted, matches, book)
   decreases tied.size
 
-  same_teams_have_same_rule(tied, relisted, matches, book)
-  rule = deciding_rule(tied, matches, book) else return
+  same_teams_have_same_step(tied, relisted, matches, book)
+  step = deciding_step(tied, matches, book) else return
   team_order_is_ignored(
     team,
-    left_with(team, rule, tied, matches, book),
-    left_with(team, rule, relisted, matches, book),
+    left_with(team, step, tied, matches, book),
+    left_with(team, step, relisted, matches, book),
     matches,
     book,
   )
@@ -69,7 +69,7 @@ pub proof fn points_come_first(
   require league.has(leader), league.has(chaser), leader.points > chaser.points
   claim teams_above(leader, league, matches, book) < teams_above(chaser, league, matches, book)
 
-  better_finishes_above(leader, chaser, :points, league, matches, book)
+  better_finishes_above(leader, chaser, :single(:points), league, matches, book)
 }
 
 pub spec fn sharing_place(
@@ -91,16 +91,16 @@ pub proof fn level_teams_are_inseparable(
   book: Rulebook,
 ) {
   require tied.has(team)
-  claim deciding_rule(sharing_place(team, tied, matches, book), matches, book) is none
+  claim deciding_step(sharing_place(team, tied, matches, book), matches, book) is none
   decreases tied.size
 
-  rule = deciding_rule(tied, matches, book) else {
+  step = deciding_step(tied, matches, book) else {
     prove sharing_place(team, tied, matches, book) == tied
     return
   }
 
-  still_tied = left_with(team, rule, tied, matches, book)
-  place_is_shared_within_tie(team, rule, tied, matches, book)
+  still_tied = left_with(team, step, tied, matches, book)
+  place_is_shared_within_tie(team, step, tied, matches, book)
   level_teams_are_inseparable(team, still_tied, matches, book)
 }
 

@@ -5,7 +5,7 @@ import server/scenarios { CommandResult, run_command, write_file }
 import ./model
 import ./old_display { OldModule, Totals }
 import ./rulebook { Rulebook }
-import ./samples { Club, FewGoals, played, random_rules, round_robin, unplayed, usual_rules }
+import ./samples { Club, FewGoals, played, random_regulations, round_robin, unplayed, usual_rules }
 import ./season { Goals }
 
 const example_matches: [u8] = embed "../example/matches.csv"
@@ -217,7 +217,7 @@ fn match_day(seed: u64) -> MatchDay {
     if at == live_at or rng.below(4) == 0 { game.score = none }
   }
 
-  MatchDay { matches, book: random_rules(seed +% 1), live_at }
+  MatchDay { matches, book: random_regulations(seed +% 1), live_at }
 }
 
 fn MatchDay.ending(self, home_goals: Goals, away_goals: Goals) -> List<Match> {
@@ -470,4 +470,83 @@ test "the keys refuse what the model does, and change no other answer" (seed: u6
       }
     }
   })
+}
+
+// Runs a command on these matches and these keys of the rules.
+fn run_with(matches: Str, keys: Str, command: Str) -> CommandResult {
+  write_file("matches.csv", "home,away,home_goals,away_goals\n{matches}\n")
+  write_file("rules.json", "\{{keys}}")
+  run_command("{command} {inputs}")
+}
+
+const uefa = """
+  "tiebreakers": [
+    ["head_to_head_points", "head_to_head_goal_difference", "head_to_head_goals_scored"],
+    "goal_difference",
+    "goals_scored"
+  ]
+  """
+
+test "Euro 2024, group E, which Romania won on the mini-table of all four" with scenarios {
+  matches = """
+    Romania,Ukraine,3,0
+    Belgium,Slovakia,0,1
+    Slovakia,Ukraine,1,2
+    Belgium,Romania,2,0
+    Slovakia,Romania,,
+    Ukraine,Belgium,0,0
+    """
+  expected = """
+    As it stands: Slovakia 1-1 Romania
+
+    Romania are 1st with 4 points. On goal difference in a mini-table of 4, Romania (+1) are ahead of Slovakia (0) and Ukraine (-2). On goals scored in a mini-table of 4, Romania (4) are ahead of Belgium (2).
+    Belgium are 2nd with 4 points. On goal difference in a mini-table of 4, Belgium (+1) are ahead of Slovakia (0) and Ukraine (-2). On goals scored in a mini-table of 4, Belgium (2) are behind Romania (4).
+    Slovakia are 3rd with 4 points. On goal difference in a mini-table of 4, Slovakia (0) are behind Belgium (+1) and Romania (+1) but ahead of Ukraine (-2).
+    Ukraine are 4th with 4 points. On goal difference in a mini-table of 4, Ukraine (-2) are behind Belgium (+1), Romania (+1) and Slovakia (0).
+    """
+  scenarios.run(main, autostart: false, () => {
+    expect run_with(matches, uefa, "captions --home Slovakia --away Romania --score 1-1")
+      == printed(expected)
+  })
+}
+
+test "teams that a block leaves equal start again with their own mini-table" with scenarios {
+  matches = """
+    Avon,Brent,2,1
+    Brent,Calder,1,0
+    Calder,Avon,1,0
+    Avon,Derwent,1,0
+    Brent,Derwent,3,0
+    Calder,Derwent,5,0
+    """
+  expected = """
+    Avon are 1st with 6 points. On goals scored in a mini-table of 3, Avon (2) are ahead of Calder (1). On points in a mini-table of 2, Avon (3) are ahead of Brent (0).
+    Brent are 2nd with 6 points. On goals scored in a mini-table of 3, Brent (2) are ahead of Calder (1). On points in a mini-table of 2, Brent (0) are behind Avon (3).
+    Calder are 3rd with 6 points. On goals scored in a mini-table of 3, Calder (1) are behind Avon (2) and Brent (2).
+    Derwent are 4th with 0 points.
+    """
+  scenarios.run(main, autostart: false, () => {
+    expect run_with(matches, uefa, "captions") == printed(expected)
+  })
+}
+
+fn expect_refusal(keys: Str, naming: Str) {
+  command = each("table", "captions", "compare --home Brent --away Avon")
+  scenarios.run(main, autostart: false, () => {
+    result = run_with("Avon,Brent,1,0\nBrent,Avon,,", keys, command)
+    expect result.exit_code == 2 and result.stdout == ""
+    expect result.stderr.contains(naming)
+  })
+}
+
+test "a block is one or more head-to-head rules, and nothing else" with scenarios {
+  entry = each(
+    `["head_to_head_points", "goal_difference"]`,
+    `["points"]`,
+    `[]`,
+    `[["head_to_head_points"]]`,
+    `[null]`,
+    `null`,
+  )
+  expect_refusal("\"tiebreakers\": [{entry}]", naming: "tiebreakers")
 }

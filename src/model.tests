@@ -1,7 +1,7 @@
 // A slow, plain league table, written from SPEC.md. It calls nothing of the program's, and adds up
 // its own totals, so it checks the Python too.
 import ./comparison { Verdict }
-import ./rulebook { Rule, Rulebook }
+import ./rulebook { Rule, Rulebook, Step }
 import ./season { Match }
 
 // What a team has from its matches against `opponents`. It goes by the rule's name alone.
@@ -28,18 +28,28 @@ fn figure(team: Str, opponents: [Text], rule: Rule, matches: [Match], book: Rule
   }
 }
 
+fn opened_out(step: Step) -> List<Rule> {
+  match step {
+    :single(rule) => [rule]
+    :block(rules) => rules
+  }
+}
+
 // Follows one team, dropping its rivals as the rules put them above or below it.
 fn place(team: Str, everyone: [Text], matches: [Match], book: Rulebook) -> Int {
-  rules = [Rule.points] + book.tiebreakers
+  steps = [Step.single(:points)] + book.tiebreakers
   var tied = copy everyone, above = 0, next = 0
-  while next < rules.size {
-    rule = rules[next]
-    opponents = if rule.name.starts_with("head_to_head") { copy tied } else { copy everyone }
-    ours = figure(team, opponents, rule, matches, book)
-    above += tied.count(rival => figure(rival, opponents, rule, matches, book) > ours)
-    still_tied = tied.filter(rival => figure(rival, opponents, rule, matches, book) == ours)
-    next = if still_tied.size < tied.size { 0 } else { next + 1 }
-    tied = still_tied
+  while next < steps.size {
+    rules = opened_out(steps[next])
+    opponents = if rules[0].name.starts_with("head_to_head") { copy tied } else { copy everyone }
+    size_before = tied.size
+    for rule in rules {
+      ours = figure(team, opponents, rule, matches, book)
+      above += tied.count(rival => figure(rival, opponents, rule, matches, book) > ours)
+      tied.retain(rival => figure(rival, opponents, rule, matches, book) == ours)
+    }
+
+    next = if tied.size < size_before { 0 } else { next + 1 }
   }
 
   above + 1
@@ -62,7 +72,7 @@ pub fn season_total(team: Str, rule: Rule, matches: [Match], book: Rulebook) -> 
 
 // The old display's comparison, in which a head-to-head rule sees only these two teams.
 fn beats(team: Text, rival: Text, matches: [Match], book: Rulebook) -> Bool {
-  for rule in [Rule.points] + book.tiebreakers {
+  for rule in [Rule.points] + book.tiebreakers.flat_map(opened_out) {
     opponents: List<Text> = if rule.name.starts_with("head_to_head") {
       [team, rival]
     } else {

@@ -19,17 +19,23 @@ pub fn Totals.played(self) -> Int { @wins + @draws + @losses }
 
 pub fn Totals.goal_difference(self) -> Int { @goals_scored - @goals_conceded }
 
-// As much of the rules as the older module understands.
+// As much of the rules as the older module understands. Each block is opened out in order.
 pub data OldRules { win: Points, draw: Points, tiebreakers: List<Rule> }
 
 pub spec fn OldRules.are_from(self, book: Rulebook) -> Bool {
-  @win == book.win and @draw == book.draw and @tiebreakers == book.tiebreakers
+  @win == book.win
+    and @draw == book.draw
+    and @tiebreakers == book.tiebreakers.flat_map(step => step.rules())
 }
 
 fn rules_from(book: Rulebook) -> OldRules {
   claim result.are_from(book)
 
-  OldRules { win: book.win, draw: book.draw, tiebreakers: book.tiebreakers }
+  OldRules {
+    win: book.win,
+    draw: book.draw,
+    tiebreakers: book.tiebreakers.flat_map(step => step.rules()),
+  }
 }
 
 pub port OldModule {

@@ -1,4 +1,5 @@
 import ./model
+import ./rulebook { Step }
 import ./samples {
   Game, circle, league_of, played, random_rules, round_robin, unplayed, usual_rules,
 }
@@ -54,7 +55,7 @@ test "the old order goes by the supplied points" {
 
 // Between two teams, only a win that's worth nothing can change who has more points.
 test "so does the old display's comparison of two teams' meetings" {
-  book = Rulebook { win: 0, draw: 0, tiebreakers: [:head_to_head_points] }
+  book = Rulebook { win: 0, draw: 0, tiebreakers: [:single(:head_to_head_points)] }
   expect order([played("A", 0, 1, "B")], book) == ["A", "B"]
 }
 
@@ -83,4 +84,11 @@ test "close-run leagues' old orders match the model" {
 test "an old order that loses a team is refused" {
   OldModule.order.answer_next(["A", "B", "B"])
   expect order(circle(), usual_rules) fails WrongTeams {}
+}
+
+test "the old display gets each block opened out in order" {
+  block = Step.block([:head_to_head_wins, :head_to_head_points])
+  _ = order(circle(), Rulebook { tiebreakers: [:single(:wins), block, :single(:away_goals)] })
+  expect OldModule.order.calls[0].args.rules.tiebreakers
+    == [:wins, :head_to_head_wins, :head_to_head_points, :away_goals]
 }

@@ -1,8 +1,8 @@
 // Puts the whole league in order, by splitting each tie until no rule divides what's left.
 import ./old_display { OldModule, Totals }
-import ./rulebook { Rule, Rulebook }
+import ./rulebook { Rulebook, Step }
 import ./season { Match }
-import ./tiebreak { Entry, Split, deciding_rule, is_among, separates, worth }
+import ./tiebreak { Entry, Split, deciding_step, figures, is_among, separates }
 
 part guarantees, proofs/ranking
 
@@ -12,28 +12,28 @@ pub data Row {
   splits: List<Frozen<Split>>,  // Each split that the team went through, in order.
 }
 
-// The teams that a rule leaves tied with this one, which is among them.
+// The teams that a step leaves tied with this one, which is among them.
 pub spec fn left_with(
   team: Totals,
-  rule: Rule,
+  step: Step,
   tied: [Totals],
   matches: [Match],
   book: Rulebook,
 ) -> [Totals] {
   tied.filter(
-    other => worth(rule, other, tied, matches, book) == worth(rule, team, tied, matches, book)
+    other => figures(step, other, tied, matches, book) == figures(step, team, tied, matches, book)
   )
 }
 
-// How many of the tied teams finish above this one: those that the deciding rule puts above it, and
+// How many of the tied teams finish above this one: those that the deciding step puts above it, and
 // those that finish above it when the rules start again on the teams that are still tied with it.
 pub spec fn teams_above(team: Totals, tied: [Totals], matches: [Match], book: Rulebook) -> Int {
   decreases tied.size
 
-  rule = deciding_rule(tied, matches, book) else return 0
+  step = deciding_step(tied, matches, book) else return 0
   tied.count(
-    other => worth(rule, other, tied, matches, book) > worth(rule, team, tied, matches, book)
-  ) + teams_above(team, left_with(team, rule, tied, matches, book), matches, book)
+    other => figures(step, other, tied, matches, book) > figures(step, team, tied, matches, book)
+  ) + teams_above(team, left_with(team, step, tied, matches, book), matches, book)
 }
 
 // The rows have the league's totals, and each team has the place that the rules give it.
@@ -102,10 +102,10 @@ fn rank(
 
   splits_so_far = splits + [Frozen.of(split)]
   var rows = List<Row>(), left = copy split.entries
-  spec var ceiling = (left.map(entry => entry.value).max() else 0) + 1
-  while left.map(entry => entry.value).max() is some(best) {
-    invariant left == split.entries.filter(entry => entry.value < ceiling)
-    invariant rows.size == split.entries.count(entry => entry.value >= ceiling)
+  spec var ceiling: [Int] = (left.map(entry => entry.values).max() else []) + [0]
+  while left.map(entry => entry.values).max() is some(best) {
+    invariant left == split.entries.filter(entry => entry.values < ceiling)
+    invariant rows.size == split.entries.count(entry => entry.values >= ceiling)
     invariant is_permutation(rows.map(row => row.totals) + left.map(entry => entry.totals), tied)
     invariant every row in rows {
       row.place == top + teams_above(row.totals, tied, matches, book)
@@ -113,14 +113,14 @@ fn rank(
 
     invariant is_numbered_from(top, rows)
 
-    still_tied = left.filter(entry => entry.value == best).map(entry => entry.totals)
+    still_tied = left.filter(entry => entry.values == best).map(entry => entry.totals)
     next_rows = rank(still_tied, matches, book, top + rows.size, splits_so_far)
     proof take_best(split.entries, left, ceiling, best)
     proof no_team_is_lost(rows, next_rows, left, best, tied)
     proof places_carry_over(next_rows, top, split, best, tied, matches, book)
     proof numbering_carries_on(top, rows, next_rows)
     rows.append(next_rows)
-    left.retain(entry => entry.value < best)
+    left.retain(entry => entry.values < best)
     spec ceiling = best
   }
 

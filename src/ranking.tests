@@ -1,6 +1,9 @@
 import random
 import ./model
-import ./samples { Game, circle, league_of, played, round_robin, unplayed, usual_rules }
+import ./samples {
+  Game, circle, league_of, one_by_one, played, random_regulations, round_robin, unplayed,
+  usual_rules,
+}
 
 fn places(matches: [Match], book: Rulebook = usual_rules) -> Text {
   standings(matches, book).map(row => "{row.place}{row.totals.team}").join(" ")
@@ -16,13 +19,16 @@ test "teams that are still tied get a mini-table of their own" {
   // Among all three, A and B are both +1, and B scored more. But A beat B.
   matches = [played("A", 2, 0, "B"), played("B", 6, 3, "C"), played("C", 1, 0, "A")]
   expect places(matches) == "1A 2B 3C"
-  expect standings(matches, usual_rules)[0].splits.map(split => split.rule)
-    == [:head_to_head_goal_difference, :head_to_head_points]
+  expect standings(matches, usual_rules)[0].splits.map(split => split.step)
+    == [:single(:head_to_head_goal_difference), :single(:head_to_head_points)]
 }
 
 test "the rules start again after a season's total splits a tie, too" {
   matches = [played("A", 2, 0, "B"), played("B", 6, 3, "C"), played("C", 1, 0, "A")]
-  book = Rulebook { tiebreakers: [:head_to_head_points, :goal_difference, :goals_scored] }
+  book = Rulebook {
+    tiebreakers: one_by_one([:head_to_head_points, :goal_difference, :goals_scored]),
+  }
+
   expect places(matches, book) == "1A 2B 3C"
 }
 
@@ -81,6 +87,13 @@ test "close-run leagues match the model" {
   }
 
   expect ties_within_ties >= 10
+}
+
+test "close-run leagues match the model under any regulations" {
+  for seed in 0..1000 {
+    (matches, book) = (round_robin(u64(seed)), random_regulations(u64(seed + 1000)))
+    expect placed_teams(matches, book) == model.places(matches, book)
+  }
 }
 
 test "shuffling the matches changes nothing in the table" (

@@ -30,16 +30,33 @@ pub table Rule                 | figure: Figure   | is_head_to_head: Bool {
   head_to_head_wins            | :wins            | true
 }
 
+// Rules that are all read from one mini-table, before any of its teams start again.
+pub type Block = List<Rule>
+  where not it.is_empty() and it.all(rule => rule.is_head_to_head),
+    "must be a list of one or more head-to-head rules"
+
+// One entry of the tiebreakers.
+pub type Step = single(Rule) | block(Block)
+
+Step is Json { tag = :untagged }
+
+pub fn Step.rules(self) -> List<Rule> {
+  match self {
+    :single(rule) => [rule]
+    :block(rules) => rules
+  }
+}
+
 // As with goals, the limit keeps a season's totals from overflowing.
 pub type Points = Int where 0 <= it <= 9999
 
-pub data Rulebook { win: Points = 3, draw: Points = 1, tiebreakers: List<Rule> }
+pub data Rulebook { win: Points = 3, draw: Points = 1, tiebreakers: List<Step> }
   where draw <= win, "a draw can't be worth more than a win"
 
 Rulebook is Json
 
-// The rules in the order that they're tried. Points always come first.
-pub fn Rulebook.rules(self) -> List<Rule> { [Rule.points] + @tiebreakers }
+// The steps in the order that they're tried. Points always come first.
+pub fn Rulebook.steps(self) -> List<Step> { [Step.single(:points)] + @tiebreakers }
 
 // The most lines that may have the same home team and the same away team.
 pub type FixtureLimit = Int where it >= 1

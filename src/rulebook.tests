@@ -1,6 +1,6 @@
 test "tiebreakers keep their order, after points" {
   book = parse(`{"tiebreakers": ["head_to_head_points", "wins"]}`).book.value
-  expect book.rules() == [:points, :head_to_head_points, :wins]
+  expect book.steps() == [:single(:points), :single(:head_to_head_points), :single(:wins)]
   expect (book.win, book.draw) == (3, 1)
 }
 

@@ -1,6 +1,6 @@
 // Helpers that several modules' tests share.
 import random
-import ./rulebook { Rule, Rulebook }
+import ./rulebook { Rule, Rulebook, Step }
 import ./season { Goals, Match, Score }
 
 pub fn played(home: Str, home_goals: Goals, away_goals: Goals, away: Str) -> Match {
@@ -14,14 +14,16 @@ pub fn circle() -> List<Match> {
   [played("A", 1, 0, "B"), played("B", 2, 0, "C"), played("C", 4, 0, "A")]
 }
 
+pub fn one_by_one(rules: [Rule]) -> List<Step> { rules.map(rule => Step.single(rule)) }
+
 pub const usual_rules = Rulebook {
-  tiebreakers: [
+  tiebreakers: one_by_one([
     :head_to_head_points,
     :head_to_head_goal_difference,
     :head_to_head_goals_scored,
     :goal_difference,
     :goals_scored,
-  ],
+  ]),
 }
 
 // Generated leagues have few teams and few goals, so that they're full of ties.
@@ -54,5 +56,17 @@ pub fn random_rules(seed: u64) -> Rulebook {
   var rng = random.new(seed), tiebreakers = List<Rule>()
   for _ in 0..rng.below(4) { tiebreakers.push(Rule.all[rng.below(Rule.all.size)]) }
   win = 1 + rng.below(4)
-  Rulebook { win, draw: rng.below(win + 1), tiebreakers }
+  Rulebook { win, draw: rng.below(win + 1), tiebreakers: one_by_one(tiebreakers) }
+}
+
+// The same, with up to two blocks among the tiebreakers.
+pub fn random_regulations(seed: u64) -> Rulebook {
+  var rng = random.new(~seed), book = random_rules(seed)
+  head_to_head = Rule.all.filter(rule => rule.is_head_to_head)
+  for _ in 0..rng.below(3) {
+    block = List.filled_by(1 + rng.below(3), _ => head_to_head[rng.below(head_to_head.size)])
+    book.tiebreakers.insert(rng.below(book.tiebreakers.size + 1), :block(block))
+  }
+
+  book
 }

@@ -1,13 +1,15 @@
-// One step in breaking a tie: finding the first rule that tells any of the tied teams apart.
+// One round in breaking a tie: finding the first rule or block that tells any of the tied teams
+// apart.
 import ./old_display { Totals }
-import ./rulebook { Figure, Rule, Rulebook }
+import ./rulebook { Figure, Rule, Rulebook, Step }
 import ./season { Goals, Match }
 
-// A team, and what it has by some rule.
-pub data Entry { totals: Totals, value: Int }
+// A team, and what it has by each rule of a step. Lists compare by their first difference, so the
+// better team has the greater list.
+pub data Entry { totals: Totals, values: List<Int> }
 
-// How a rule divides some tied teams. It has an entry for each of them, in their given order.
-pub data Split { rule: Rule, entries: List<Entry> }
+// How a step divides some tied teams. It has an entry for each of them, in their given order.
+pub data Split { step: Step, entries: List<Entry> }
 
 pub spec fn is_among(game: Match, tied: [Totals]) -> Bool {
   tied.any(totals => totals.team == game.home) and tied.any(totals => totals.team == game.away)
@@ -27,39 +29,55 @@ pub spec fn worth(
     .sum(game => earned_in(game, totals.team, rule.figure, book))
 }
 
-pub spec fn separates(rule: Rule, tied: [Totals], matches: [Match], book: Rulebook) -> Bool {
+// What it has by each rule of a step, all on the same mini-table.
+pub spec fn figures(
+  step: Step,
+  totals: Totals,
+  tied: [Totals],
+  matches: [Match],
+  book: Rulebook,
+) -> [Int] {
+  step.rules().map(rule => worth(rule, totals, tied, matches, book))
+}
+
+pub spec fn separates(step: Step, tied: [Totals], matches: [Match], book: Rulebook) -> Bool {
   any other in tied {
-    worth(rule, other, tied, matches, book) != worth(rule, tied[0], tied, matches, book)
+    figures(step, other, tied, matches, book) != figures(step, tied[0], tied, matches, book)
   }
 }
 
-// Points, or else the first of the supplied rules that separates any of the teams.
-pub spec fn deciding_rule(tied: [Totals], matches: [Match], book: Rulebook) -> Rule? {
-  claim if result is some(rule) { separates(rule, tied, matches, book) }
+// Points, or else the first of the supplied steps that separates any of the teams.
+pub spec fn deciding_step(tied: [Totals], matches: [Match], book: Rulebook) -> Step? {
+  claim if result is some(step) { separates(step, tied, matches, book) }
 
-  rules = [Rule.points] + book.tiebreakers
-  at = rules.find_where(rule => separates(rule, tied, matches, book)) else return none
-  rules[at]
+  steps = [Step.single(:points)] + book.tiebreakers
+  at = steps.find_where(step => separates(step, tied, matches, book)) else return none
+  steps[at]
 }
 
-// Returns none if no rule separates any of the teams.
+// Returns none if no step separates any of the teams.
 pub fn first_split(tied: [Totals], matches: [Match], book: Rulebook) -> Split? {
-  claim result?.rule == deciding_rule(tied, matches, book)
+  claim result?.step == deciding_step(tied, matches, book)
   claim if result is some(split) {
     split.entries.size == tied.size and every at, entry in split.entries {
-      entry.totals == tied[at] and entry.value == worth(split.rule, tied[at], tied, matches, book)
+      entry.totals == tied[at]
+        and entry.values == figures(split.step, tied[at], tied, matches, book)
     }
   }
 
   if tied.size < 2 { return none }
   mini_league = matches_among(tied, matches)
-  rules = book.rules()
-  for at, rule in rules {
-    invariant every earlier in 0..at { not separates(rules[earlier], tied, matches, book) }
+  steps = book.steps()
+  for at, step in steps {
+    invariant every earlier in 0..at { not separates(steps[earlier], tied, matches, book) }
 
-    entries = tied.map(totals => Entry { totals, value: value_by(rule, totals, mini_league, book) })
-    prove every i, entry in entries { entry.value == worth(rule, tied[i], tied, matches, book) }
-    if entries.any(entry => entry.value != entries[0].value) { return Split { rule, entries } }
+    rules = step.rules()
+    entries = tied.map(totals => {
+      Entry { totals, values: rules.map(rule => value_by(rule, totals, mini_league, book)) }
+    })
+
+    prove every i, entry in entries { entry.values == figures(step, tied[i], tied, matches, book) }
+    if entries.any(entry => entry.values != entries[0].values) { return Split { step, entries } }
   }
 
   none

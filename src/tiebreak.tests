@@ -3,7 +3,9 @@ import ./samples { circle, played, unplayed, usual_rules }
 fn tie_of(names: Str) -> List<Totals> { names.words().map(team => Totals { team }) }
 
 fn values(split: Split?) -> (Rule, List<Int>)? {
-  split.map(found => (found.rule, found.entries.map(entry => entry.value)))
+  found = try split
+  :single(rule) = found.step else panic("these rules have no block")
+  (rule, found.entries.flat_map(entry => entry.values))
 }
 
 test "a circle is split by the first rule that tells its teams apart" {
@@ -31,6 +33,6 @@ test "each column of a mini-table" {
     (Rule.head_to_head_away_goals, 2, 1),
     (Rule.head_to_head_wins, 1, 0),
   )
-  book = Rulebook { win: 5, draw: 2, tiebreakers: [rule] }
+  book = Rulebook { win: 5, draw: 2, tiebreakers: [:single(rule)] }
   expect values(first_split(tie_of("A B"), matches, book)) == (rule, [first, second])
 }

@@ -2,44 +2,45 @@
 part of ranking
 
 // With no value between `best` and `ceiling`, what's below the ceiling is the best and the rest.
-proof fn take_best(entries: [Entry], left: [Entry], ceiling: Int, best: Int) {
-  require left == entries.filter(entry => entry.value < ceiling)
-  require best < ceiling, every entry in entries { entry.value <= best or entry.value >= ceiling }
-  claim left.filter(entry => entry.value < best) == entries.filter(entry => entry.value < best)
-  claim left.filter(entry => entry.value == best) == entries.filter(entry => entry.value == best)
-  claim entries.count(entry => entry.value >= ceiling) == entries.count(entry => entry.value > best)
-  claim entries.count(entry => entry.value >= best)
-    == entries.count(entry => entry.value > best) + entries.count(entry => entry.value == best)
+proof fn take_best(entries: [Entry], left: [Entry], ceiling: [Int], best: [Int]) {
+  require left == entries.filter(entry => entry.values < ceiling)
+  require best < ceiling, every entry in entries { entry.values <= best or entry.values >= ceiling }
+  claim left.filter(entry => entry.values < best) == entries.filter(entry => entry.values < best)
+  claim left.filter(entry => entry.values == best) == entries.filter(entry => entry.values == best)
+  claim entries.count(entry => entry.values >= ceiling)
+    == entries.count(entry => entry.values > best)
+  claim entries.count(entry => entry.values >= best)
+    == entries.count(entry => entry.values > best) + entries.count(entry => entry.values == best)
 }
 
 spec fn teams_of(entries: [Entry]) -> [Totals] { entries.map(entry => entry.totals) }
 
-proof fn best_and_rest(left: [Entry], best: Int) {
-  require every entry in left { entry.value <= best }
+proof fn best_and_rest(left: [Entry], best: [Int]) {
+  require every entry in left { entry.values <= best }
   claim is_permutation(
-    teams_of(left.filter(entry => entry.value == best))
-      + teams_of(left.filter(entry => entry.value < best)),
+    teams_of(left.filter(entry => entry.values == best))
+      + teams_of(left.filter(entry => entry.values < best)),
     teams_of(left),
   )
 
-  permutation_partition(left, entry => entry.value == best, entry => entry.value < best)
+  permutation_partition(left, entry => entry.values == best, entry => entry.values < best)
 }
 
 // Picking entries by their values is the same as picking their teams by `value_of`.
 proof fn entries_match_teams(
   entries: [Entry],
   tied: [Totals],
-  best: Int,
-  value_of: fn(Totals) -> Int,
+  best: [Int],
+  value_of: fn(Totals) -> [Int],
 ) {
   require entries.size == tied.size
   require every at, entry in entries {
-    entry.totals == tied[at] and entry.value == value_of(tied[at])
+    entry.totals == tied[at] and entry.values == value_of(tied[at])
   }
 
-  claim teams_of(entries.filter(entry => entry.value == best))
+  claim teams_of(entries.filter(entry => entry.values == best))
     == tied.filter(team => value_of(team) == best)
-  claim entries.count(entry => entry.value > best) == tied.count(team => value_of(team) > best)
+  claim entries.count(entry => entry.values > best) == tied.count(team => value_of(team) > best)
 
   if tied.size > 0 {
     entries_match_teams(entries[..tied.size - 1], tied[..tied.size - 1], best, value_of)
@@ -51,68 +52,68 @@ proof fn place_is_within_tie(team: Totals, tied: [Totals], matches: [Match], boo
   claim 0 <= teams_above(team, tied, matches, book) < tied.size
   decreases tied.size
 
-  rule = deciding_rule(tied, matches, book) else return
-  place_is_within_tie(team, left_with(team, rule, tied, matches, book), matches, book)
+  step = deciding_step(tied, matches, book) else return
+  place_is_within_tie(team, left_with(team, step, tied, matches, book), matches, book)
 }
 
-// Once a rule has put one team above another, no later mini-table undoes that.
+// Once a step has put one team above another, no later mini-table undoes that.
 proof fn better_finishes_above(
   better: Totals,
   worse: Totals,
-  rule: Rule,
+  step: Step,
   tied: [Totals],
   matches: [Match],
   book: Rulebook,
 ) {
-  require tied.has(better), tied.has(worse), deciding_rule(tied, matches, book) == rule
-  require worth(rule, better, tied, matches, book) > worth(rule, worse, tied, matches, book)
+  require tied.has(better), tied.has(worse), deciding_step(tied, matches, book) == step
+  require figures(step, better, tied, matches, book) > figures(step, worse, tied, matches, book)
   claim teams_above(better, tied, matches, book) < teams_above(worse, tied, matches, book)
 
   count_above(
     tied,
-    worth(rule, better, tied, matches, book),
-    worth(rule, worse, tied, matches, book),
-    other => worth(rule, other, tied, matches, book),
+    figures(step, better, tied, matches, book),
+    figures(step, worse, tied, matches, book),
+    other => figures(step, other, tied, matches, book),
   )
-  place_is_within_tie(better, left_with(better, rule, tied, matches, book), matches, book)
-  place_is_within_tie(worse, left_with(worse, rule, tied, matches, book), matches, book)
+  place_is_within_tie(better, left_with(better, step, tied, matches, book), matches, book)
+  place_is_within_tie(worse, left_with(worse, step, tied, matches, book), matches, book)
 }
 
 proof fn place_is_shared_within_tie(
   team: Totals,
-  rule: Rule,
+  step: Step,
   tied: [Totals],
   matches: [Match],
   book: Rulebook,
 ) {
-  require tied.has(team), deciding_rule(tied, matches, book) == rule
+  require tied.has(team), deciding_step(tied, matches, book) == step
   claim sharing_place(team, tied, matches, book)
-    == sharing_place(team, left_with(team, rule, tied, matches, book), matches, book)
+    == sharing_place(team, left_with(team, step, tied, matches, book), matches, book)
 
-  ours = worth(rule, team, tied, matches, book)
-  still_tied = left_with(team, rule, tied, matches, book)
+  ours = figures(step, team, tied, matches, book)
+  still_tied = left_with(team, step, tied, matches, book)
   prove every other in tied {
     (teams_above(other, tied, matches, book) == teams_above(team, tied, matches, book))
-      == (worth(rule, other, tied, matches, book) == ours
+      == (figures(step, other, tied, matches, book) == ours
         and teams_above(other, still_tied, matches, book)
           == teams_above(team, still_tied, matches, book))
   } by {
-    theirs = worth(rule, other, tied, matches, book)
+    theirs = figures(step, other, tied, matches, book)
     if theirs > ours {
-      better_finishes_above(other, team, rule, tied, matches, book)
+      better_finishes_above(other, team, step, tied, matches, book)
     }
 
     if theirs < ours {
-      better_finishes_above(team, other, rule, tied, matches, book)
+      better_finishes_above(team, other, step, tied, matches, book)
     }
 
-    if theirs == ours { equals_stay_together(other, team, rule, tied, matches, book) }
+    if theirs == ours { equals_stay_together(other, team, step, tied, matches, book) }
   }
 
   filter_twice(
     tied,
     other => teams_above(other, tied, matches, book) == teams_above(team, tied, matches, book),
-    other => worth(rule, other, tied, matches, book) == worth(rule, team, tied, matches, book),
+    other => figures(step, other, tied, matches, book) == figures(step, team, tied, matches, book),
     other => teams_above(other, still_tied, matches, book)
       == teams_above(team, still_tied, matches, book),
   )
@@ -121,43 +122,44 @@ proof fn place_is_shared_within_tie(
 proof fn equals_stay_together(
   first: Totals,
   second: Totals,
-  rule: Rule,
+  step: Step,
   tied: [Totals],
   matches: [Match],
   book: Rulebook,
 ) {
-  require deciding_rule(tied, matches, book) == rule
-  require worth(rule, first, tied, matches, book) == worth(rule, second, tied, matches, book)
+  require deciding_step(tied, matches, book) == step
+  require figures(step, first, tied, matches, book) == figures(step, second, tied, matches, book)
 
-  spec still_tied = left_with(second, rule, tied, matches, book)
+  spec still_tied = left_with(second, step, tied, matches, book)
   claim teams_above(first, tied, matches, book) - teams_above(second, tied, matches, book)
     == teams_above(first, still_tied, matches, book)
       - teams_above(second, still_tied, matches, book)
 
   filter_same(
     tied,
-    other => worth(rule, other, tied, matches, book) == worth(rule, first, tied, matches, book),
-    other => worth(rule, other, tied, matches, book) == worth(rule, second, tied, matches, book),
+    other => figures(step, other, tied, matches, book) == figures(step, first, tied, matches, book),
+    other => figures(step, other, tied, matches, book)
+      == figures(step, second, tied, matches, book),
   )
   count_same(
     tied,
-    other => worth(rule, other, tied, matches, book) > worth(rule, first, tied, matches, book),
-    other => worth(rule, other, tied, matches, book) > worth(rule, second, tied, matches, book),
+    other => figures(step, other, tied, matches, book) > figures(step, first, tied, matches, book),
+    other => figures(step, other, tied, matches, book) > figures(step, second, tied, matches, book),
   )
 }
 
 proof fn equal_values_divide_alike(
   team: Totals,
   tied: [Totals],
-  f: fn(Totals) -> Int,
-  g: fn(Totals) -> Int,
+  f: fn(Totals) -> [Int],
+  g: fn(Totals) -> [Int],
 ) {
   require f(team) == g(team), every other in tied { f(other) == g(other) }
   claim tied.filter(other => f(other) == f(team)) == tied.filter(other => g(other) == g(team))
   claim tied.count(other => f(other) > f(team)) == tied.count(other => g(other) > g(team))
 }
 
-proof fn count_above(tied: [Totals], high: Int, low: Int, value_of: fn(Totals) -> Int) {
+proof fn count_above(tied: [Totals], high: [Int], low: [Int], value_of: fn(Totals) -> [Int]) {
   require high > low
   claim tied.count(team => value_of(team) > high) + tied.filter(team => value_of(team) == high).size
     <= tied.count(team => value_of(team) > low)
@@ -173,13 +175,19 @@ proof fn filter_twice(
   claim tied.filter(both) == tied.filter(first).filter(second)
 }
 
-proof fn no_team_is_lost(rows: [Row], next_rows: [Row], left: [Entry], best: Int, tied: [Totals]) {
+proof fn no_team_is_lost(
+  rows: [Row],
+  next_rows: [Row],
+  left: [Entry],
+  best: [Int],
+  tied: [Totals],
+) {
   spec placed = rows.map(row => row.totals)
   spec ranked = next_rows.map(row => row.totals)
-  spec moved = teams_of(left.filter(entry => entry.value == best))
-  spec rest = teams_of(left.filter(entry => entry.value < best))
+  spec moved = teams_of(left.filter(entry => entry.values == best))
+  spec rest = teams_of(left.filter(entry => entry.values < best))
 
-  require every entry in left { entry.value <= best }
+  require every entry in left { entry.values <= best }
   require is_permutation(placed + teams_of(left), tied), is_permutation(ranked, moved)
 
   claim is_permutation((rows + next_rows).map(row => row.totals) + rest, tied)
@@ -192,17 +200,17 @@ proof fn places_carry_over(
   rows: [Row],
   top: Int,
   split: Split,
-  best: Int,
+  best: [Int],
   tied: [Totals],
   matches: [Match],
   book: Rulebook,
 ) {
-  spec still_tied = teams_of(split.entries.filter(entry => entry.value == best))
-  spec above = split.entries.count(entry => entry.value > best)
+  spec still_tied = teams_of(split.entries.filter(entry => entry.values == best))
+  spec above = split.entries.count(entry => entry.values > best)
 
-  require deciding_rule(tied, matches, book) == split.rule, split.entries.size == tied.size
+  require deciding_step(tied, matches, book) == split.step, split.entries.size == tied.size
   require every at, entry in split.entries {
-    entry.totals == tied[at] and entry.value == worth(split.rule, tied[at], tied, matches, book)
+    entry.totals == tied[at] and entry.values == figures(split.step, tied[at], tied, matches, book)
   }
 
   require is_permutation(rows.map(row => row.totals), still_tied)
@@ -218,10 +226,10 @@ proof fn places_carry_over(
     split.entries,
     tied,
     best,
-    team => worth(split.rule, team, tied, matches, book),
+    team => figures(split.step, team, tied, matches, book),
   )
   prove every team in still_tied {
-    left_with(team, split.rule, tied, matches, book) == still_tied
+    left_with(team, split.step, tied, matches, book) == still_tied
   }
 
   prove every team in still_tied {
@@ -234,25 +242,25 @@ proof fn numbering_carries_on(top: Int, rows: [Row], next_rows: [Row]) {
   claim is_numbered_from(top, rows + next_rows)
 }
 
-proof fn same_teams_have_same_rule(
+proof fn same_teams_have_same_step(
   tied: [Totals],
   relisted: [Totals],
   matches: [Match],
   book: Rulebook,
 ) {
   require is_permutation(tied, relisted)
-  claim every rule: Rule {
+  claim every step: Step {
     every team: Totals {
-      worth(rule, team, tied, matches, book) == worth(rule, team, relisted, matches, book)
+      figures(step, team, tied, matches, book) == figures(step, team, relisted, matches, book)
     }
   }
 
-  claim deciding_rule(tied, matches, book) == deciding_rule(relisted, matches, book)
+  claim deciding_step(tied, matches, book) == deciding_step(relisted, matches, book)
 
   filter_same(matches, game => is_among(game, tied), game => is_among(game, relisted))
 
-  prove every rule: Rule {
-    separates(rule, tied, matches, book) == separates(rule, relisted, matches, book)
+  prove every step: Step {
+    separates(step, tied, matches, book) == separates(step, relisted, matches, book)
   }
 }
 
