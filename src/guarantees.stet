@@ -5,12 +5,14 @@ part of ranking
 pub proof fn match_order_is_ignored(
   team: Totals,
   tied: [Totals],
+  start: Int,
   matches: [Match],
   shuffled: [Match],
   book: Rulebook,
 ) {
   require is_permutation(matches, shuffled)
-  claim teams_above(team, tied, matches, book) == teams_above(team, tied, shuffled, book)
+  claim teams_above(team, tied, start, matches, book)
+    == teams_above(team, tied, start, shuffled, book)
   decreases tied.size
 
   prove every step: Step {
@@ -23,16 +25,24 @@ pub proof fn match_order_is_ignored(
     separates(step, tied, matches, book) == separates(step, tied, shuffled, book)
   }
 
-  prove deciding_step(tied, matches, book) == deciding_step(tied, shuffled, book)
+  prove deciding_step(tied, start, matches, book) == deciding_step(tied, start, shuffled, book)
 
-  step = deciding_step(tied, matches, book) else return
+  step = deciding_step(tied, start, matches, book) else return
+  next = next_start(tied, start, matches, book)
   equal_values_divide_alike(
     team,
     tied,
     other => figures(step, other, tied, matches, book),
     other => figures(step, other, tied, shuffled, book),
   )
-  match_order_is_ignored(team, left_with(team, step, tied, matches, book), matches, shuffled, book)
+  match_order_is_ignored(
+    team,
+    left_with(team, step, tied, matches, book),
+    next,
+    matches,
+    shuffled,
+    book,
+  )
 }
 
 // Nor does the order of the totals, which the older module lists as the teams come in the matches.
@@ -40,19 +50,23 @@ pub proof fn team_order_is_ignored(
   team: Totals,
   tied: [Totals],
   relisted: [Totals],
+  start: Int,
   matches: [Match],
   book: Rulebook,
 ) {
   require is_permutation(tied, relisted)
-  claim teams_above(team, tied, matches, book) == teams_above(team, relisted, matches, book)
+  claim teams_above(team, tied, start, matches, book)
+    == teams_above(team, relisted, start, matches, book)
   decreases tied.size
 
-  same_teams_have_same_step(tied, relisted, matches, book)
-  step = deciding_step(tied, matches, book) else return
+  same_teams_have_same_step(tied, relisted, start, matches, book)
+  step = deciding_step(tied, start, matches, book) else return
+  next = next_start(tied, start, matches, book)
   team_order_is_ignored(
     team,
     left_with(team, step, tied, matches, book),
     left_with(team, step, relisted, matches, book),
+    next,
     matches,
     book,
   )
@@ -67,41 +81,73 @@ pub proof fn points_come_first(
   book: Rulebook,
 ) {
   require league.has(leader), league.has(chaser), leader.points > chaser.points
-  claim teams_above(leader, league, matches, book) < teams_above(chaser, league, matches, book)
+  claim teams_above(leader, league, 0, matches, book)
+    < teams_above(chaser, league, 0, matches, book)
 
-  better_finishes_above(leader, chaser, :single(:points), league, matches, book)
+  better_finishes_above(leader, chaser, :single(:points), league, 0, matches, book)
 }
 
 pub spec fn sharing_place(
   team: Totals,
   tied: [Totals],
+  start: Int,
   matches: [Match],
   book: Rulebook,
 ) -> [Totals] {
   tied.filter(
-    other => teams_above(other, tied, matches, book) == teams_above(team, tied, matches, book)
+    other => teams_above(other, tied, start, matches, book)
+      == teams_above(team, tied, start, matches, book)
   )
 }
 
-// No rule separates the teams that share a place.
+// The first step that's applied to the team's last tie. It's points if the rules always start
+// again.
+pub spec fn last_start(
+  team: Totals,
+  tied: [Totals],
+  start: Int,
+  matches: [Match],
+  book: Rulebook,
+) -> Int {
+  claim if start == 0 and book.start_again is :always { result == 0 }
+  decreases tied.size
+
+  step = deciding_step(tied, start, matches, book) else return start
+  next = next_start(tied, start, matches, book)
+  last_start(team, left_with(team, step, tied, matches, book), next, matches, book)
+}
+
+// No rule that's applied to them separates the teams that share a place.
 pub proof fn level_teams_are_inseparable(
   team: Totals,
   tied: [Totals],
+  start: Int,
   matches: [Match],
   book: Rulebook,
 ) {
   require tied.has(team)
-  claim deciding_step(sharing_place(team, tied, matches, book), matches, book) is none
+  claim deciding_step(
+    sharing_place(team, tied, start, matches, book),
+    last_start(team, tied, start, matches, book),
+    matches,
+    book,
+  ) is none
   decreases tied.size
 
-  step = deciding_step(tied, matches, book) else {
-    prove sharing_place(team, tied, matches, book) == tied
+  step = deciding_step(tied, start, matches, book) else {
+    prove sharing_place(team, tied, start, matches, book) == tied
     return
   }
 
   still_tied = left_with(team, step, tied, matches, book)
-  place_is_shared_within_tie(team, step, tied, matches, book)
-  level_teams_are_inseparable(team, still_tied, matches, book)
+  place_is_shared_within_tie(team, step, tied, start, matches, book)
+  level_teams_are_inseparable(
+    team,
+    still_tied,
+    next_start(tied, start, matches, book),
+    matches,
+    book,
+  )
 }
 
 // No team is listed above one that has a better place.

@@ -484,7 +484,8 @@ const uefa = """
     ["head_to_head_points", "head_to_head_goal_difference", "head_to_head_goals_scored"],
     "goal_difference",
     "goals_scored"
-  ]
+  ],
+  "start_again": "after_head_to_head"
   """
 
 test "Euro 2024, group E, which Romania won on the mini-table of all four" with scenarios {
@@ -549,4 +550,29 @@ test "a block is one or more head-to-head rules, and nothing else" with scenario
     `null`,
   )
   expect_refusal("\"tiebreakers\": [{entry}]", naming: "tiebreakers")
+}
+
+test "teams that an overall rule leaves tied can go on without going back" with scenarios {
+  matches = """
+    Avon,Brent,1,0
+    Brent,Calder,1,0
+    Calder,Avon,1,0
+    Avon,Derwent,1,0
+    Brent,Derwent,2,1
+    Calder,Derwent,3,0
+    """
+  expected = """
+    Calder are 1st with 6 points. On overall goal difference, Calder (+3) are ahead of Avon (+1) and Brent (+1).
+    Brent are 2nd with 6 points. On overall goal difference, Brent (+1) are behind Calder (+3). On overall goals scored, Brent (3) are ahead of Avon (2).
+    Avon are 3rd with 6 points. On overall goal difference, Avon (+1) are behind Calder (+3). On overall goals scored, Avon (2) are behind Brent (3).
+    Derwent are 4th with 0 points.
+    """
+  scenarios.run(main, autostart: false, () => {
+    expect run_with(matches, uefa, "captions") == printed(expected)
+  })
+}
+
+test "start_again has just two values" with scenarios {
+  value = each(`"never"`, `"Always"`, "true", "null", `["always"]`)
+  expect_refusal("\"tiebreakers\": [], \"start_again\": {value}", naming: "start_again")
 }

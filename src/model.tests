@@ -41,7 +41,8 @@ fn place(team: Str, everyone: [Text], matches: [Match], book: Rulebook) -> Int {
   var tied = copy everyone, above = 0, next = 0
   while next < steps.size {
     rules = opened_out(steps[next])
-    opponents = if rules[0].name.starts_with("head_to_head") { copy tied } else { copy everyone }
+    is_mini = rules[0].name.starts_with("head_to_head")
+    opponents = if is_mini { copy tied } else { copy everyone }
     size_before = tied.size
     for rule in rules {
       ours = figure(team, opponents, rule, matches, book)
@@ -49,7 +50,8 @@ fn place(team: Str, everyone: [Text], matches: [Match], book: Rulebook) -> Int {
       tied.retain(rival => figure(rival, opponents, rule, matches, book) == ours)
     }
 
-    next = if tied.size < size_before { 0 } else { next + 1 }
+    goes_back = is_mini or book.start_again == :always
+    next = if tied.size < size_before and goes_back { 0 } else { next + 1 }
   }
 
   above + 1

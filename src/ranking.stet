@@ -2,7 +2,7 @@
 import ./old_display { OldModule, Totals }
 import ./rulebook { Rulebook, Step }
 import ./season { Match }
-import ./tiebreak { Entry, Split, deciding_step, figures, is_among, separates }
+import ./tiebreak { Entry, Split, deciding_step, figures, is_among, next_start, separates }
 
 part guarantees, proofs/ranking
 
@@ -26,20 +26,27 @@ pub spec fn left_with(
 }
 
 // How many of the tied teams finish above this one: those that the deciding step puts above it, and
-// those that finish above it when the rules start again on the teams that are still tied with it.
-pub spec fn teams_above(team: Totals, tied: [Totals], matches: [Match], book: Rulebook) -> Int {
+// those that finish above it among the teams that are still tied with it.
+pub spec fn teams_above(
+  team: Totals,
+  tied: [Totals],
+  start: Int,
+  matches: [Match],
+  book: Rulebook,
+) -> Int {
   decreases tied.size
 
-  step = deciding_step(tied, matches, book) else return 0
+  step = deciding_step(tied, start, matches, book) else return 0
+  next = next_start(tied, start, matches, book)
   tied.count(
     other => figures(step, other, tied, matches, book) > figures(step, team, tied, matches, book)
-  ) + teams_above(team, left_with(team, step, tied, matches, book), matches, book)
+  ) + teams_above(team, left_with(team, step, tied, matches, book), next, matches, book)
 }
 
 // The rows have the league's totals, and each team has the place that the rules give it.
 pub spec fn is_table_of(rows: [Row], league: [Totals], matches: [Match], book: Rulebook) -> Bool {
   is_permutation(rows.map(row => row.totals), league) and every row in rows {
-    row.place == 1 + teams_above(row.totals, league, matches, book)
+    row.place == 1 + teams_above(row.totals, league, 0, matches, book)
   }
 }
 
@@ -69,7 +76,7 @@ pub fn standings(matches: [Match], book: Rulebook) -> List<Row> {
   claim if succeeds { is_numbered_from(1, result) }
 
   totals = old_display.totals(matches, book)
-  rows = rank(totals, matches, book, top: 1, splits: [])
+  rows = rank(totals, 0, matches, book, top: 1, splits: [])
   proof permutation_map(rows.map(row => row.totals), totals, each => each.team)
   prove rows.map(row => row.totals).map(each => each.team) == rows.map(row => row.totals.team)
   proof permutation_distinct(rows.map(row => row.totals), totals, each => each.team)
@@ -82,9 +89,11 @@ pub fn standings(matches: [Match], book: Rulebook) -> List<Row> {
   rows
 }
 
-// Ranks the teams that `splits` have left tied for the places from `top` down.
+// Ranks the teams that `splits` have left tied for the places from `top` down, by the steps from
+// `start` on.
 fn rank(
   tied: [Totals],
+  start: Int,
   matches: [Match],
   book: Rulebook,
   top: Int,
@@ -92,12 +101,12 @@ fn rank(
 ) -> List<Row> {
   claim is_permutation(result.map(row => row.totals), tied)
   claim every row in result {
-    row.place == top + teams_above(row.totals, tied, matches, book)
+    row.place == top + teams_above(row.totals, tied, start, matches, book)
   }
 
   claim is_numbered_from(top, result)
 
-  split = tiebreak.first_split(tied, matches, book)
+  split = tiebreak.first_split(tied, start, matches, book)
     else return tied.map(totals => Row { place: top, totals, splits })
 
   splits_so_far = splits + [Frozen.of(split)]
@@ -108,16 +117,16 @@ fn rank(
     invariant rows.size == split.entries.count(entry => entry.values >= ceiling)
     invariant is_permutation(rows.map(row => row.totals) + left.map(entry => entry.totals), tied)
     invariant every row in rows {
-      row.place == top + teams_above(row.totals, tied, matches, book)
+      row.place == top + teams_above(row.totals, tied, start, matches, book)
     }
 
     invariant is_numbered_from(top, rows)
 
     still_tied = left.filter(entry => entry.values == best).map(entry => entry.totals)
-    next_rows = rank(still_tied, matches, book, top + rows.size, splits_so_far)
+    next_rows = rank(still_tied, split.next_start, matches, book, top + rows.size, splits_so_far)
     proof take_best(split.entries, left, ceiling, best)
     proof no_team_is_lost(rows, next_rows, left, best, tied)
-    proof places_carry_over(next_rows, top, split, best, tied, matches, book)
+    proof places_carry_over(next_rows, top, split, best, tied, start, matches, book)
     proof numbering_carries_on(top, rows, next_rows)
     rows.append(next_rows)
     left.retain(entry => entry.values < best)

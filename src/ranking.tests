@@ -32,6 +32,19 @@ test "the rules start again after a season's total splits a tie, too" {
   expect places(matches, book) == "1A 2B 3C"
 }
 
+test "teams that don't go back are level when the entries run out" {
+  // Goal difference drops C, and then A's win over B counts only if the rules start again.
+  matches = [played("A", 2, 0, "B"), played("B", 6, 3, "C"), played("C", 1, 0, "A")]
+  book = Rulebook { tiebreakers: one_by_one([:head_to_head_points, :goal_difference]) }
+  expect places(matches, book) == "1A 2B 3C"
+  expect places(matches, Rulebook { ..book, start_again: :after_head_to_head }) == "1A 1B 3C"
+}
+
+test "a head-to-head rule's split always starts again" {
+  matches = [played("A", 2, 0, "B"), played("B", 6, 3, "C"), played("C", 1, 0, "A")]
+  expect places(matches, Rulebook { ..usual_rules, start_again: :after_head_to_head }) == "1A 2B 3C"
+}
+
 test "a mini-table counts even if its teams haven't all met" {
   // A, B and C have a win each. C's is the biggest, but only A's is against one of the three.
   matches = [played("A", 1, 0, "B"), played("B", 1, 0, "D"), played("C", 5, 0, "D")]

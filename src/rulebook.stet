@@ -47,11 +47,25 @@ pub fn Step.rules(self) -> List<Rule> {
   }
 }
 
+pub fn Step.is_head_to_head(self) -> Bool {
+  match self {
+    :single(rule) => rule.is_head_to_head
+    :block(_) => true
+  }
+}
+
+// Which splits send the teams that they leave tied back to the first tiebreaker.
+pub type StartAgain = always | after_head_to_head
+
 // As with goals, the limit keeps a season's totals from overflowing.
 pub type Points = Int where 0 <= it <= 9999
 
-pub data Rulebook { win: Points = 3, draw: Points = 1, tiebreakers: List<Step> }
-  where draw <= win, "a draw can't be worth more than a win"
+pub data Rulebook {
+  win: Points = 3,
+  draw: Points = 1,
+  tiebreakers: List<Step>,
+  start_again: StartAgain = :always,
+} where draw <= win, "a draw can't be worth more than a win"
 
 Rulebook is Json
 

@@ -59,7 +59,7 @@ pub fn random_rules(seed: u64) -> Rulebook {
   Rulebook { win, draw: rng.below(win + 1), tiebreakers: one_by_one(tiebreakers) }
 }
 
-// The same, with up to two blocks among the tiebreakers.
+// The same, with up to two blocks among the tiebreakers, and any of the other options.
 pub fn random_regulations(seed: u64) -> Rulebook {
   var rng = random.new(~seed), book = random_rules(seed)
   head_to_head = Rule.all.filter(rule => rule.is_head_to_head)
@@ -68,5 +68,6 @@ pub fn random_regulations(seed: u64) -> Rulebook {
     book.tiebreakers.insert(rng.below(book.tiebreakers.size + 1), :block(block))
   }
 
+  if rng.below(2) == 0 { book.start_again = :after_head_to_head }
   book
 }

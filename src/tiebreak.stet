@@ -9,7 +9,11 @@ import ./season { Goals, Match }
 pub data Entry { totals: Totals, values: List<Int> }
 
 // How a step divides some tied teams. It has an entry for each of them, in their given order.
-pub data Split { step: Step, entries: List<Entry> }
+pub data Split {
+  step: Step,
+  entries: List<Entry>,
+  next_start: Int,  // The index of the first step to try on the teams that are left tied.
+}
 
 pub spec fn is_among(game: Match, tied: [Totals]) -> Bool {
   tied.any(totals => totals.team == game.home) and tied.any(totals => totals.team == game.away)
@@ -46,18 +50,41 @@ pub spec fn separates(step: Step, tied: [Totals], matches: [Match], book: Rulebo
   }
 }
 
-// Points, or else the first of the supplied steps that separates any of the teams.
-pub spec fn deciding_step(tied: [Totals], matches: [Match], book: Rulebook) -> Step? {
-  claim if result is some(step) { separates(step, tied, matches, book) }
+// The index of the first step, from `start` on, that separates any of the teams. Step 0 is points.
+pub spec fn deciding_index(tied: [Totals], start: Int, matches: [Match], book: Rulebook) -> Int? {
+  claim if result is some(at) {
+    0 <= start <= at <= book.tiebreakers.size and separates(step_at(at, book), tied, matches, book)
+  }
 
-  steps = [Step.single(:points)] + book.tiebreakers
-  at = steps.find_where(step => separates(step, tied, matches, book)) else return none
-  steps[at]
+  decreases book.tiebreakers.size + 1 - start
+
+  if not (0 <= start <= book.tiebreakers.size) { return none }
+  if separates(step_at(start, book), tied, matches, book) { return start }
+  deciding_index(tied, start + 1, matches, book)
 }
 
-// Returns none if no step separates any of the teams.
-pub fn first_split(tied: [Totals], matches: [Match], book: Rulebook) -> Split? {
-  claim result?.step == deciding_step(tied, matches, book)
+pub spec fn step_at(at: Int, book: Rulebook) -> Step {
+  book.tiebreakers.get(at - 1) else :single(:points)
+}
+
+pub spec fn deciding_step(tied: [Totals], start: Int, matches: [Match], book: Rulebook) -> Step? {
+  claim if result is some(step) { separates(step, tied, matches, book) }
+
+  at = deciding_index(tied, start, matches, book) else return none
+  step_at(at, book)
+}
+
+// Where the teams that the deciding step leaves tied go on from.
+pub spec fn next_start(tied: [Totals], start: Int, matches: [Match], book: Rulebook) -> Int {
+  at = deciding_index(tied, start, matches, book) else return start
+  if book.start_again is :always or step_at(at, book).is_head_to_head() { 0 } else { at + 1 }
+}
+
+// Returns none if no step from `start` on separates any of the teams.
+pub fn first_split(tied: [Totals], start: Int, matches: [Match], book: Rulebook) -> Split? {
+  require start >= 0
+  claim result?.step == deciding_step(tied, start, matches, book)
+  claim if result is some(split) { split.next_start == next_start(tied, start, matches, book) }
   claim if result is some(split) {
     split.entries.size == tied.size and every at, entry in split.entries {
       entry.totals == tied[at]
@@ -68,16 +95,20 @@ pub fn first_split(tied: [Totals], matches: [Match], book: Rulebook) -> Split? {
   if tied.size < 2 { return none }
   mini_league = matches_among(tied, matches)
   steps = book.steps()
-  for at, step in steps {
-    invariant every earlier in 0..at { not separates(steps[earlier], tied, matches, book) }
+  for at in start..steps.size {
+    invariant deciding_index(tied, start, matches, book) == deciding_index(tied, at, matches, book)
 
+    step = steps[at]
     rules = step.rules()
     entries = tied.map(totals => {
       Entry { totals, values: rules.map(rule => value_by(rule, totals, mini_league, book)) }
     })
 
     prove every i, entry in entries { entry.values == figures(step, tied[i], tied, matches, book) }
-    if entries.any(entry => entry.values != entries[0].values) { return Split { step, entries } }
+    if entries.any(entry => entry.values != entries[0].values) {
+      goes_on = book.start_again is :after_head_to_head and not step.is_head_to_head()
+      return Split { step, entries, next_start: if goes_on { at + 1 } else { 0 } }
+    }
   }
 
   none

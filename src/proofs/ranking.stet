@@ -47,13 +47,20 @@ proof fn entries_match_teams(
   }
 }
 
-proof fn place_is_within_tie(team: Totals, tied: [Totals], matches: [Match], book: Rulebook) {
+proof fn place_is_within_tie(
+  team: Totals,
+  tied: [Totals],
+  start: Int,
+  matches: [Match],
+  book: Rulebook,
+) {
   require tied.has(team)
-  claim 0 <= teams_above(team, tied, matches, book) < tied.size
+  claim 0 <= teams_above(team, tied, start, matches, book) < tied.size
   decreases tied.size
 
-  step = deciding_step(tied, matches, book) else return
-  place_is_within_tie(team, left_with(team, step, tied, matches, book), matches, book)
+  step = deciding_step(tied, start, matches, book) else return
+  next = next_start(tied, start, matches, book)
+  place_is_within_tie(team, left_with(team, step, tied, matches, book), next, matches, book)
 }
 
 // Once a step has put one team above another, no later mini-table undoes that.
@@ -62,60 +69,70 @@ proof fn better_finishes_above(
   worse: Totals,
   step: Step,
   tied: [Totals],
+  start: Int,
   matches: [Match],
   book: Rulebook,
 ) {
-  require tied.has(better), tied.has(worse), deciding_step(tied, matches, book) == step
+  require tied.has(better), tied.has(worse), deciding_step(tied, start, matches, book) == step
   require figures(step, better, tied, matches, book) > figures(step, worse, tied, matches, book)
-  claim teams_above(better, tied, matches, book) < teams_above(worse, tied, matches, book)
+  claim teams_above(better, tied, start, matches, book)
+    < teams_above(worse, tied, start, matches, book)
 
+  next = next_start(tied, start, matches, book)
   count_above(
     tied,
     figures(step, better, tied, matches, book),
     figures(step, worse, tied, matches, book),
     other => figures(step, other, tied, matches, book),
   )
-  place_is_within_tie(better, left_with(better, step, tied, matches, book), matches, book)
-  place_is_within_tie(worse, left_with(worse, step, tied, matches, book), matches, book)
+  place_is_within_tie(better, left_with(better, step, tied, matches, book), next, matches, book)
+  place_is_within_tie(worse, left_with(worse, step, tied, matches, book), next, matches, book)
 }
 
 proof fn place_is_shared_within_tie(
   team: Totals,
   step: Step,
   tied: [Totals],
+  start: Int,
   matches: [Match],
   book: Rulebook,
 ) {
-  require tied.has(team), deciding_step(tied, matches, book) == step
-  claim sharing_place(team, tied, matches, book)
-    == sharing_place(team, left_with(team, step, tied, matches, book), matches, book)
+  require tied.has(team), deciding_step(tied, start, matches, book) == step
+
+  spec next = next_start(tied, start, matches, book)
+  claim sharing_place(team, tied, start, matches, book)
+    == sharing_place(team, left_with(team, step, tied, matches, book), next, matches, book)
 
   ours = figures(step, team, tied, matches, book)
   still_tied = left_with(team, step, tied, matches, book)
   prove every other in tied {
-    (teams_above(other, tied, matches, book) == teams_above(team, tied, matches, book))
+    (teams_above(other, tied, start, matches, book)
+        == teams_above(team, tied, start, matches, book))
       == (figures(step, other, tied, matches, book) == ours
-        and teams_above(other, still_tied, matches, book)
-          == teams_above(team, still_tied, matches, book))
+        and teams_above(other, still_tied, next, matches, book)
+          == teams_above(team, still_tied, next, matches, book))
   } by {
     theirs = figures(step, other, tied, matches, book)
     if theirs > ours {
-      better_finishes_above(other, team, step, tied, matches, book)
+      better_finishes_above(other, team, step, tied, start, matches, book)
     }
 
     if theirs < ours {
-      better_finishes_above(team, other, step, tied, matches, book)
+      better_finishes_above(team, other, step, tied, start, matches, book)
     }
 
-    if theirs == ours { equals_stay_together(other, team, step, tied, matches, book) }
+    if theirs == ours {
+      equals_stay_together(other, team, step, tied, start, matches, book)
+    }
   }
 
   filter_twice(
     tied,
-    other => teams_above(other, tied, matches, book) == teams_above(team, tied, matches, book),
+    other => teams_above(other, tied, start, matches, book)
+      == teams_above(team, tied, start, matches, book),
     other => figures(step, other, tied, matches, book) == figures(step, team, tied, matches, book),
-    other => teams_above(other, still_tied, matches, book)
-      == teams_above(team, still_tied, matches, book),
+    other => teams_above(other, still_tied, next, matches, book)
+      == teams_above(team, still_tied, next, matches, book),
   )
 }
 
@@ -124,16 +141,19 @@ proof fn equals_stay_together(
   second: Totals,
   step: Step,
   tied: [Totals],
+  start: Int,
   matches: [Match],
   book: Rulebook,
 ) {
-  require deciding_step(tied, matches, book) == step
+  require deciding_step(tied, start, matches, book) == step
   require figures(step, first, tied, matches, book) == figures(step, second, tied, matches, book)
 
+  spec next = next_start(tied, start, matches, book)
   spec still_tied = left_with(second, step, tied, matches, book)
-  claim teams_above(first, tied, matches, book) - teams_above(second, tied, matches, book)
-    == teams_above(first, still_tied, matches, book)
-      - teams_above(second, still_tied, matches, book)
+  claim teams_above(first, tied, start, matches, book)
+      - teams_above(second, tied, start, matches, book)
+    == teams_above(first, still_tied, next, matches, book)
+      - teams_above(second, still_tied, next, matches, book)
 
   filter_same(
     tied,
@@ -202,24 +222,26 @@ proof fn places_carry_over(
   split: Split,
   best: [Int],
   tied: [Totals],
+  start: Int,
   matches: [Match],
   book: Rulebook,
 ) {
+  spec next = next_start(tied, start, matches, book)
   spec still_tied = teams_of(split.entries.filter(entry => entry.values == best))
   spec above = split.entries.count(entry => entry.values > best)
 
-  require deciding_step(tied, matches, book) == split.step, split.entries.size == tied.size
+  require deciding_step(tied, start, matches, book) == split.step, split.entries.size == tied.size
   require every at, entry in split.entries {
     entry.totals == tied[at] and entry.values == figures(split.step, tied[at], tied, matches, book)
   }
 
   require is_permutation(rows.map(row => row.totals), still_tied)
   require every row in rows {
-    row.place == top + above + teams_above(row.totals, still_tied, matches, book)
+    row.place == top + above + teams_above(row.totals, still_tied, next, matches, book)
   }
 
   claim every row in rows {
-    row.place == top + teams_above(row.totals, tied, matches, book)
+    row.place == top + teams_above(row.totals, tied, start, matches, book)
   }
 
   entries_match_teams(
@@ -233,7 +255,8 @@ proof fn places_carry_over(
   }
 
   prove every team in still_tied {
-    teams_above(team, tied, matches, book) == above + teams_above(team, still_tied, matches, book)
+    teams_above(team, tied, start, matches, book)
+      == above + teams_above(team, still_tied, next, matches, book)
   }
 }
 
@@ -245,6 +268,7 @@ proof fn numbering_carries_on(top: Int, rows: [Row], next_rows: [Row]) {
 proof fn same_teams_have_same_step(
   tied: [Totals],
   relisted: [Totals],
+  start: Int,
   matches: [Match],
   book: Rulebook,
 ) {
@@ -255,7 +279,7 @@ proof fn same_teams_have_same_step(
     }
   }
 
-  claim deciding_step(tied, matches, book) == deciding_step(relisted, matches, book)
+  claim deciding_step(tied, start, matches, book) == deciding_step(relisted, start, matches, book)
 
   filter_same(matches, game => is_among(game, tied), game => is_among(game, relisted))
 
@@ -275,9 +299,9 @@ proof fn same_table_in_any_order(
   claim is_table_of(rows, relisted, matches, book)
 
   prove every row in rows {
-    teams_above(row.totals, league, matches, book)
-      == teams_above(row.totals, relisted, matches, book)
+    teams_above(row.totals, league, 0, matches, book)
+      == teams_above(row.totals, relisted, 0, matches, book)
   } by {
-    team_order_is_ignored(row.totals, league, relisted, matches, book)
+    team_order_is_ignored(row.totals, league, relisted, 0, matches, book)
   }
 }
