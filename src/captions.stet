@@ -10,8 +10,14 @@ pub fn caption(row: Row, rows: [Row]) -> Text {
   team = row.totals.team
   points = row.totals.points.with_noun("point", "points")
   var sentences: List<Text> = ["{team} are {position(row, rows)} with {points}."]
-  for split in row.splits {
-    if split.step is not :single(:points) { sentences.append(explain(split.value, team)) }
+  for tie in row.ties {
+    if tie.was_too_early {
+      sentences.push("A mini-table of {tie.size} doesn't count yet.")
+    }
+
+    if tie.split is some(split) and split.step is not :single(:points) {
+      sentences.append(explain(split, team))
+    }
   }
 
   level = row.level_with(rows)

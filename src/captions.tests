@@ -1,5 +1,5 @@
 import ./rulebook { Rule, Rulebook }
-import ./samples { circle, played, round_robin, unplayed, usual_rules }
+import ./samples { circle, one_by_one, played, round_robin, unplayed, usual_rules }
 import ./season { Match }
 
 fn captions_for(matches: [Match]) -> List<Text> {
@@ -62,6 +62,22 @@ test "a caption names the figure that decided" {
   )
   rows = ranking.standings(matches, Rulebook { tiebreakers: [:single(rule)] })
   expect caption(rows[0], rows) == "A are 1st with 3 points. On overall {reason}."
+}
+
+test "a caption says that a mini-table doesn't count only if the tie reached it" {
+  (rule, reasons) = each(
+    (Rule.goals_scored, "On overall goals scored, A (2) are ahead of C (1)."),
+    (Rule.wins, "A mini-table of 2 doesn't count yet. No rule separates them from C."),
+  )
+  book = Rulebook {
+    tiebreakers: one_by_one([rule, :head_to_head_points, :head_to_head_wins]),
+    min_meetings: 1,
+  }
+
+  matches = [played("A", 2, 0, "B"), played("C", 1, 0, "B"), unplayed("A", "C")]
+  rows = ranking.standings(matches, book)
+  expect caption(rows[0], rows).cut_text(". ").1 == reasons
+  expect caption(rows[2], rows) == "B are 3rd with 0 points."
 }
 
 test "a long list of teams is counted" {

@@ -576,3 +576,39 @@ test "start_again has just two values" with scenarios {
   value = each(`"never"`, `"Always"`, "true", "null", `["always"]`)
   expect_refusal("\"tiebreakers\": [], \"start_again\": {value}", naming: "start_again")
 }
+
+test "a mini-table waits for its meetings, the live one included, in each tie afresh"
+    with scenarios {
+  matches = """
+    Avon,Brent,1,0
+    Brent,Avon,,
+    Brent,Derwent,3,0
+    Calder,Derwent,5,0
+    Derwent,Calder,0,0
+    Avon,Derwent,0,1
+    Derwent,Brent,2,0
+    """
+  expected = """
+    As it stands: Brent 0-0 Avon
+
+    Derwent are 1st with 7 points.
+    Calder are 2nd with 4 points. A mini-table of 3 doesn't count yet. On overall goal difference, Calder (+5) are ahead of Avon (0) and Brent (0).
+    Avon are 3rd with 4 points. A mini-table of 3 doesn't count yet. On overall goal difference, Avon (0) are behind Calder (+5). On points in a mini-table of 2, Avon (4) are ahead of Brent (1).
+    Brent are 4th with 4 points. A mini-table of 3 doesn't count yet. On overall goal difference, Brent (0) are behind Calder (+5). On points in a mini-table of 2, Brent (1) are behind Avon (4).
+    """
+  keys = """
+    "tiebreakers": [
+      "head_to_head_points", "head_to_head_goal_difference", "goal_difference", "goals_scored"
+    ],
+    "min_meetings": 2
+    """
+  scenarios.run(main, autostart: false, () => {
+    expect run_with(matches, keys, "captions --home Brent --away Avon --score 0-0")
+      == printed(expected)
+  })
+}
+
+test "min_meetings is a whole number of at least 1" with scenarios {
+  value = each("0", "-1", "1.5", `"2"`, "true", "null")
+  expect_refusal("\"tiebreakers\": [], \"min_meetings\": {value}", naming: "min_meetings")
+}

@@ -35,6 +35,18 @@ fn opened_out(step: Step) -> List<Rule> {
   }
 }
 
+fn have_met(teams: [Text], matches: [Match], times: Int) -> Bool {
+  for at, team in teams {
+    for rival in teams[..at] {
+      between =
+        matches.filter(game => [team, rival].has(game.home) and [team, rival].has(game.away))
+      if between.count(game => game.score is not none) < times { return false }
+    }
+  }
+
+  true
+}
+
 // Follows one team, dropping its rivals as the rules put them above or below it.
 fn place(team: Str, everyone: [Text], matches: [Match], book: Rulebook) -> Int {
   steps = [Step.single(:points)] + book.tiebreakers
@@ -42,6 +54,11 @@ fn place(team: Str, everyone: [Text], matches: [Match], book: Rulebook) -> Int {
   while next < steps.size {
     rules = opened_out(steps[next])
     is_mini = rules[0].name.starts_with("head_to_head")
+    if is_mini and not have_met(tied, matches, book.min_meetings else 0) {
+      next += 1
+      continue
+    }
+
     opponents = if is_mini { copy tied } else { copy everyone }
     size_before = tied.size
     for rule in rules {

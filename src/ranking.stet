@@ -2,14 +2,14 @@
 import ./old_display { OldModule, Totals }
 import ./rulebook { Rulebook, Step }
 import ./season { Match }
-import ./tiebreak { Entry, Split, deciding_step, figures, is_among, next_start, separates }
+import ./tiebreak { Entry, Split, Tie, deciding_step, figures, is_among, next_start, separates }
 
 part guarantees, proofs/ranking
 
 pub data Row {
   place: Int,  // Level teams share a place, as in 1, 2, 2, 4.
   totals: Totals,
-  splits: List<Frozen<Split>>,  // Each split that the team went through, in order.
+  ties: List<Frozen<Tie>>,  // Each tie that the team was in, from the whole league down.
 }
 
 // The teams that a step leaves tied with this one, which is among them.
@@ -76,7 +76,7 @@ pub fn standings(matches: [Match], book: Rulebook) -> List<Row> {
   claim if succeeds { is_numbered_from(1, result) }
 
   totals = old_display.totals(matches, book)
-  rows = rank(totals, 0, matches, book, top: 1, splits: [])
+  rows = rank(totals, 0, matches, book, top: 1, earlier: [])
   proof permutation_map(rows.map(row => row.totals), totals, each => each.team)
   prove rows.map(row => row.totals).map(each => each.team) == rows.map(row => row.totals.team)
   proof permutation_distinct(rows.map(row => row.totals), totals, each => each.team)
@@ -89,15 +89,15 @@ pub fn standings(matches: [Match], book: Rulebook) -> List<Row> {
   rows
 }
 
-// Ranks the teams that `splits` have left tied for the places from `top` down, by the steps from
-// `start` on.
+// Ranks the teams that the `earlier` ties have left tied for the places from `top` down, by the
+// steps from `start` on.
 fn rank(
   tied: [Totals],
   start: Int,
   matches: [Match],
   book: Rulebook,
   top: Int,
-  splits: [Frozen<Split>],
+  earlier: [Frozen<Tie>],
 ) -> List<Row> {
   claim is_permutation(result.map(row => row.totals), tied)
   claim every row in result {
@@ -106,10 +106,9 @@ fn rank(
 
   claim is_numbered_from(top, result)
 
-  split = tiebreak.first_split(tied, start, matches, book)
-    else return tied.map(totals => Row { place: top, totals, splits })
-
-  splits_so_far = splits + [Frozen.of(split)]
+  tie = Frozen.of(tiebreak.examine(tied, start, matches, book))
+  ties = earlier + [tie]
+  split = tie.split else return tied.map(totals => Row { place: top, totals, ties })
   var rows = List<Row>(), left = copy split.entries
   spec var ceiling: [Int] = (left.map(entry => entry.values).max() else []) + [0]
   while left.map(entry => entry.values).max() is some(best) {
@@ -123,7 +122,7 @@ fn rank(
     invariant is_numbered_from(top, rows)
 
     still_tied = left.filter(entry => entry.values == best).map(entry => entry.totals)
-    next_rows = rank(still_tied, split.next_start, matches, book, top + rows.size, splits_so_far)
+    next_rows = rank(still_tied, split.next_start, matches, book, top + rows.size, ties)
     proof take_best(split.entries, left, ceiling, best)
     proof no_team_is_lost(rows, next_rows, left, best, tied)
     proof places_carry_over(next_rows, top, split, best, tied, start, matches, book)

@@ -9,6 +9,8 @@ fn places(matches: [Match], book: Rulebook = usual_rules) -> Text {
   standings(matches, book).map(row => "{row.place}{row.totals.team}").join(" ")
 }
 
+fn Row.deciding_steps(self) -> List<Step> { @ties.filter_map(tie => tie.split?.step) }
+
 test "a circle has one answer, whichever match comes first" {
   start = each(0..3)
   matches = circle()
@@ -19,7 +21,7 @@ test "teams that are still tied get a mini-table of their own" {
   // Among all three, A and B are both +1, and B scored more. But A beat B.
   matches = [played("A", 2, 0, "B"), played("B", 6, 3, "C"), played("C", 1, 0, "A")]
   expect places(matches) == "1A 2B 3C"
-  expect standings(matches, usual_rules)[0].splits.map(split => split.step)
+  expect standings(matches, usual_rules)[0].deciding_steps()
     == [:single(:head_to_head_goal_difference), :single(:head_to_head_points)]
 }
 
@@ -96,7 +98,9 @@ test "close-run leagues match the model" {
   for seed in 0..500 {
     matches = round_robin(u64(seed))
     expect placed_teams(matches, usual_rules) == model.places(matches, usual_rules)
-    ties_within_ties += Int(standings(matches, usual_rules).any(row => row.splits.size >= 3))
+    ties_within_ties += Int(
+      standings(matches, usual_rules).any(row => row.deciding_steps().size >= 3)
+    )
   }
 
   expect ties_within_ties >= 10

@@ -57,6 +57,9 @@ pub fn Step.is_head_to_head(self) -> Bool {
 // Which splits send the teams that they leave tied back to the first tiebreaker.
 pub type StartAgain = always | after_head_to_head
 
+// How many matches with a score every pair of tied teams needs, before their mini-table counts.
+pub type Meetings = Int where it >= 1
+
 // As with goals, the limit keeps a season's totals from overflowing.
 pub type Points = Int where 0 <= it <= 9999
 
@@ -65,9 +68,10 @@ pub data Rulebook {
   draw: Points = 1,
   tiebreakers: List<Step>,
   start_again: StartAgain = :always,
+  min_meetings: Meetings? = none,
 } where draw <= win, "a draw can't be worth more than a win"
 
-Rulebook is Json
+Rulebook is Json { null_is_none = false }
 
 // The steps in the order that they're tried. Points always come first.
 pub fn Rulebook.steps(self) -> List<Step> { [Step.single(:points)] + @tiebreakers }

@@ -69,5 +69,6 @@ pub fn random_regulations(seed: u64) -> Rulebook {
   }
 
   if rng.below(2) == 0 { book.start_again = :after_head_to_head }
+  if rng.below(2) == 0 { book.min_meetings = 1 + rng.below(2) }
   book
 }

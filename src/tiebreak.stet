@@ -1,5 +1,6 @@
 // One round in breaking a tie: finding the first rule or block that tells any of the tied teams
 // apart.
+import ./meetings { have_all_met }
 import ./old_display { Totals }
 import ./rulebook { Figure, Rule, Rulebook, Step }
 import ./season { Goals, Match }
@@ -13,6 +14,13 @@ pub data Split {
   step: Step,
   entries: List<Entry>,
   next_start: Int,  // The index of the first step to try on the teams that are left tied.
+}
+
+// What the rules make of some tied teams.
+pub data Tie {
+  size: Int,
+  was_too_early: Bool,  // A mini-table was passed over, as the teams haven't met often enough.
+  split: Split?,        // With none, the teams are level.
 }
 
 pub spec fn is_among(game: Match, tied: [Totals]) -> Bool {
@@ -44,7 +52,9 @@ pub spec fn figures(
   step.rules().map(rule => worth(rule, totals, tied, matches, book))
 }
 
+// A step that's passed over separates nobody.
 pub spec fn separates(step: Step, tied: [Totals], matches: [Match], book: Rulebook) -> Bool {
+  if step.is_head_to_head() and not have_all_met(tied, matches, book) { return false }
   any other in tied {
     figures(step, other, tied, matches, book) != figures(step, tied[0], tied, matches, book)
   }
@@ -80,25 +90,36 @@ pub spec fn next_start(tied: [Totals], start: Int, matches: [Match], book: Ruleb
   if book.start_again is :always or step_at(at, book).is_head_to_head() { 0 } else { at + 1 }
 }
 
-// Returns none if no step from `start` on separates any of the teams.
-pub fn first_split(tied: [Totals], start: Int, matches: [Match], book: Rulebook) -> Split? {
+// Finds the first step, from `start` on, that separates any of the teams.
+pub fn examine(tied: [Totals], start: Int, matches: [Match], book: Rulebook) -> Tie {
   require start >= 0
-  claim result?.step == deciding_step(tied, start, matches, book)
-  claim if result is some(split) { split.next_start == next_start(tied, start, matches, book) }
-  claim if result is some(split) {
+  claim result.size == tied.size
+  claim result.split?.step == deciding_step(tied, start, matches, book)
+  claim if result.split is some(split) {
+    split.next_start == next_start(tied, start, matches, book)
+  }
+
+  claim if result.split is some(split) {
     split.entries.size == tied.size and every at, entry in split.entries {
       entry.totals == tied[at]
         and entry.values == figures(split.step, tied[at], tied, matches, book)
     }
   }
 
-  if tied.size < 2 { return none }
+  var tie = Tie { size: tied.size, was_too_early: false, split: none }
+  if tied.size < 2 { return tie }
   mini_league = matches_among(tied, matches)
+  counts = meetings.mini_table_counts(tied, mini_league, book)
   steps = book.steps()
   for at in start..steps.size {
     invariant deciding_index(tied, start, matches, book) == deciding_index(tied, at, matches, book)
 
     step = steps[at]
+    if step.is_head_to_head() and not counts {
+      tie.was_too_early = true
+      continue
+    }
+
     rules = step.rules()
     entries = tied.map(totals => {
       Entry { totals, values: rules.map(rule => value_by(rule, totals, mini_league, book)) }
@@ -107,11 +128,12 @@ pub fn first_split(tied: [Totals], start: Int, matches: [Match], book: Rulebook)
     prove every i, entry in entries { entry.values == figures(step, tied[i], tied, matches, book) }
     if entries.any(entry => entry.values != entries[0].values) {
       goes_on = book.start_again is :after_head_to_head and not step.is_head_to_head()
-      return Split { step, entries, next_start: if goes_on { at + 1 } else { 0 } }
+      tie.split = Split { step, entries, next_start: if goes_on { at + 1 } else { 0 } }
+      return tie
     }
   }
 
-  none
+  tie
 }
 
 fn matches_among(tied: [Totals], matches: [Match]) -> List<Match> {
