@@ -8,7 +8,11 @@ const max_named = 4
 
 pub fn caption(row: Row, rows: [Row]) -> Text {
   team = row.totals.team
-  points = row.totals.points.with_noun("point", "points")
+  var points = row.totals.points().with_noun("point", "points")
+  if row.totals.points_deducted > 0 {
+    points.add(", after a deduction of {row.totals.points_deducted.with_commas()}")
+  }
+
   var sentences: List<Text> = ["{team} are {position(row, rows)} with {points}."]
   for tie in row.ties {
     if tie.was_too_early {

@@ -93,7 +93,7 @@ test "a caption accounts once for each rival on the same points" (seed: u64, boo
   for row in rows {
     for rival in rows.filter(other => other != row) {
       expect caption(row, rows).count(rival.totals.team)
-        == Int(rival.totals.points == row.totals.points)
+        == Int(rival.totals.points() == row.totals.points())
     }
   }
 }

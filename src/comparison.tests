@@ -28,7 +28,7 @@ test "the old display is only out of order when three or more teams are tied" {
   book = Rulebook { tiebreakers: [:single(each(rulebook.Rule.all))] }
   for seed in 0..60 {
     teams = placings(round_robin(u64(seed)), book)
-    points = teams.map(team => team.row.totals.points)
+    points = teams.map(team => team.row.totals.points())
     if points.all(ours => points.count(theirs => theirs == ours) <= 2) {
       expect verdict(teams) != :out_of_order
     }

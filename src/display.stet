@@ -25,7 +25,7 @@ pub fn league_table(rows: [Row]) -> Text {
       "{totals.goals_scored}",
       "{totals.goals_conceded}",
       Figure.goal_difference.show(totals.goal_difference()),
-      "{totals.points}",
+      "{totals.points()}",
     ])
   }
 
@@ -33,7 +33,15 @@ pub fn league_table(rows: [Row]) -> Text {
     unicode.Align.left
   } else {
     :right
-  }))
+  })) + deduction_notes(rows)
+}
+
+fn deduction_notes(rows: [Row]) -> Text {
+  notes = rows.filter(row => row.totals.points_deducted > 0).map(row => {
+    "{row.totals.team}: {row.totals.points_deducted.with_noun("point", "points")} deducted\n"
+  })
+
+  if notes.is_empty() { "" } else { "\n{notes.join("")}" }
 }
 
 pub fn caption_lines(rows: [Row]) -> Text {

@@ -80,7 +80,7 @@ pub proof fn points_come_first(
   matches: [Match],
   book: Rulebook,
 ) {
-  require league.has(leader), league.has(chaser), leader.points > chaser.points
+  require league.has(leader), league.has(chaser), leader.points() > chaser.points()
   claim teams_above(leader, league, 0, matches, book)
     < teams_above(chaser, league, 0, matches, book)
 

@@ -3,6 +3,7 @@ import cli
 import glue
 import io
 import system
+import ./deductions
 import ./display
 import ./forecast { MoreGoals }
 import ./live { LiveMatch }
@@ -74,11 +75,13 @@ fn check_for_slips(options: Options, schedule: Schedule, rules: RulesFile) {
   {
     if rules.teams is some(listed) { slips.check_teams(schedule, listed) }
     if rules.fixture_limit is some(limit) { slips.check_fixtures(schedule, limit) }
+    deductions.check_names(rules.book.value, schedule.matches)
   } catch failure {
     fail BadInput {
       message: match failure {
         season.BadLine(e) => "{options.matches.text()}: {e}"
         slips.BadList(e) => "{options.rules.text()}: {e}"
+        deductions.BadName(e) => "{options.rules.text()}: {e}"
       },
     }
   }

@@ -263,7 +263,9 @@ fn position_in(places: [(Int, Text)], team: Str) -> Text {
 
 fn first_sentence(team: Str, matches: [Match], book: Rulebook) -> Text {
   points = model.season_total(team, :points, matches, book).with_noun("point", "points")
-  "{team} are {position_in(model.places(matches, book), team)} with {points}"
+  lost = model.deduction(team, book)
+  after: Text = if lost > 0 { ", after a deduction of {lost}" } else { "" }
+  "{team} are {position_in(model.places(matches, book), team)} with {points}{after}"
 }
 
 test "table and captions print what the model says" (
@@ -279,8 +281,12 @@ test "table and captions print what the model says" (
     "{mark}{place} {team} {model.record(team, matches, day.book)}"
   })
 
+  notes = places.filter(((_, team)) => model.deduction(team, day.book) > 0).map(((_, team)) => {
+    "{team}: {model.deduction(team, day.book).with_noun("point")} deducted"
+  })
+
   scenarios.run(main, autostart: false, () => {
-    expect day.lines_printed("table --score {home_goals}-{away_goals}")[1..] == rows
+    expect day.lines_printed("table --score {home_goals}-{away_goals}")[1..] == rows + notes
     expect day.lines_printed("captions --score {home_goals}-{away_goals}")
       == places.map(((_, team)) => first_sentence(team, matches, day.book))
   })
@@ -611,4 +617,120 @@ test "a mini-table waits for its meetings, the live one included, in each tie af
 test "min_meetings is a whole number of at least 1" with scenarios {
   value = each("0", "-1", "1.5", `"2"`, "true", "null")
   expect_refusal("\"tiebreakers\": [], \"min_meetings\": {value}", naming: "min_meetings")
+}
+
+test "the table has points after deductions, and a note in its own order and spelling"
+    with scenarios {
+  matches = """
+    Avon,Brent,1,0
+    Avon,Calder,1,0
+    Brent,Calder,4,0
+    """
+  expected = """
+    Pos  Team    P  W  D  L  GF  GA  GD  Pts
+      1  Avon    2  2  0  0   2   0  +2    3
+      2  Brent   2  1  0  1   4   1  +3    3
+      3  Calder  2  0  0  2   0   5  -5   -1
+
+    Avon: 3 points deducted
+    Calder: 1 point deducted
+    """
+  keys = """
+    "tiebreakers": ["head_to_head_points", "goal_difference"],
+    "deductions": \{"calder": 1, "AVON": 3}
+    """
+  scenarios.run(main, autostart: false, () => {
+    expect run_with(matches, keys, "table") == printed(expected)
+  })
+}
+
+test "captions go by all four options together" with scenarios {
+  matches = """
+    Avon,Calder,1,0
+    Brent,Calder,1,0
+    Avon,Brent,,
+    """
+  expected = """
+    Avon are joint 1st with 3 points. A mini-table of 2 doesn't count yet. No rule separates them from Brent.
+    Brent are joint 1st with 3 points. A mini-table of 2 doesn't count yet. No rule separates them from Avon.
+    Calder are 3rd with -1 points, after a deduction of 1.
+    """
+  keys = uefa + `, "min_meetings": 1, "deductions": {"Calder": 1}`
+  scenarios.run(main, autostart: false, () => {
+    expect run_with(matches, keys, "captions") == printed(expected)
+  })
+}
+
+test "compare reports what the old display gets wrong for not knowing the options" with scenarios {
+  matches = """
+    Avon,Calder,2,0
+    Calder,Brent,0,0
+    Brent,Avon,,
+    """
+  expected = """
+    As it stands: Brent 0-0 Avon
+
+    Score  Brent  Avon  Old display
+    0-0    1st    2nd   WRONG: out of order
+    0-1    2nd    1st   right
+    1-0    1st    3rd   WRONG: out of order
+    1-1    1st    2nd   WRONG: out of order
+
+    The old display would be wrong on 3 of 4 scorelines.
+
+    Brent 0-0 Avon
+      Shown 2nd, but Brent are 1st with 2 points.
+      Shown 1st, but Avon are 2nd with 1 point, after a deduction of 3. On points in a mini-table of 2, Avon (3) are ahead of Calder (0).
+
+    Brent 1-0 Avon
+      Shown 3rd, but Calder are 2nd with 1 point.
+      Shown 2nd, but Avon are 3rd with 0 points, after a deduction of 3.
+
+    Brent 1-1 Avon
+      Shown 2nd, but Brent are 1st with 2 points.
+      Shown 1st, but Avon are 2nd with 1 point, after a deduction of 3. On points in a mini-table of 2, Avon (3) are ahead of Calder (0).
+    """
+  keys = uefa + `, "min_meetings": 1, "deductions": {"Avon": 3}`
+  scenarios.run(main, autostart: false, () => {
+    expect run_with(matches, keys, "compare --home Brent --away Avon --score 0-0 --more 1")
+      == printed(expected)
+  })
+}
+
+test "deductions are whole numbers from 1 to 9999, by name" with scenarios {
+  value = each(
+    `{"Avon": 0}`,
+    `{"Avon": -3}`,
+    `{"Avon": 10000}`,
+    `{"Avon": 1.5}`,
+    `{"Avon": "3"}`,
+    `{"Avon": null}`,
+    `[]`,
+    `[["Avon", 3]]`,
+    `3`,
+    `null`,
+  )
+  expect_refusal("\"tiebreakers\": [], \"deductions\": {value}", naming: "deductions")
+}
+
+test "a deduction for no team, or for one team twice, is refused by name" with scenarios {
+  (value, message) = each(
+    (`{"Avon": 1, "Calder": 1}`, `"Calder" is in the deductions, but is in no match`),
+    (`{"Avon": 1, " AVON": 1}`, `a team is in the deductions twice, as "Avon" and " AVON"`),
+    (`{"Avon": 1, "Avon": 2}`, `"deductions.Avon": appears twice`),
+    (`{"Real Alavés": 1, "Real Alavés": 1}`, `Real Alavés`),
+  )
+  expect_refusal("\"tiebreakers\": [], \"deductions\": {value}", naming: message)
+}
+
+test "the largest deduction, for a team with no result, in any spelling that --home takes"
+    with scenarios {
+  matches = "Queen's Park,Brent,,"
+  keys = `"tiebreakers": [], "deductions": {" queen’s  park": 9999}`
+  scenarios.run(main, autostart: false, () => {
+    expect run_with(matches, keys, "table").stdout
+      .ends_with(" -9999\n\nQueen's Park: 9,999 points deducted\n")
+    expect run_with(matches, keys, "captions").stdout
+      .ends_with("Queen's Park are 2nd with -9,999 points, after a deduction of 9,999.\n")
+  })
 }

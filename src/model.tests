@@ -1,8 +1,16 @@
-// A slow, plain league table, written from SPEC.md. It calls nothing of the program's, and adds up
-// its own totals, so it checks the Python too.
+// A slow, plain league table, written from SPEC.md. It calls nothing of the program's but
+// `team_key`, and adds up its own totals, so it checks the Python too.
 import ./comparison { Verdict }
 import ./rulebook { Rule, Rulebook, Step }
-import ./season { Match }
+import ./season { Match, team_key }
+
+pub fn deduction(team: Str, book: Rulebook) -> Int {
+  for name, points in book.deductions {
+    if team_key(name) == team_key(team) { return points }
+  }
+
+  0
+}
 
 // What a team has from its matches against `opponents`. It goes by the rule's name alone.
 fn figure(team: Str, opponents: [Text], rule: Rule, matches: [Match], book: Rulebook) -> Int {
@@ -18,8 +26,9 @@ fn figure(team: Str, opponents: [Text], rule: Rule, matches: [Match], book: Rule
 
   wins = results.count(((ours, theirs)) => ours > theirs)
   draws = results.count(((ours, theirs)) => ours == theirs)
+  lost = if rule.name == "points" { deduction(team, book) } else { 0 }
   match rule.name.trim_prefix("head_to_head_") {
-    "points" => wins * book.win + draws * book.draw
+    "points" => wins * book.win + draws * book.draw - lost
     "goal_difference" => results.sum(((ours, theirs)) => ours - theirs)
     "goals_scored" => results.sum(((ours, _)) => ours)
     "away_goals" => away_goals
@@ -108,7 +117,8 @@ fn beats(team: Text, rival: Text, matches: [Match], book: Rulebook) -> Bool {
 
 // The old display's teams from top to bottom. Returns none if its comparisons contradict each
 // other, as in a circle, since the order is then an accident of how Python sorts.
-pub fn old_order(matches: [Match], book: Rulebook) -> List<Text>? {
+pub fn old_order(matches: [Match], supplied: Rulebook) -> List<Text>? {
+  book = Rulebook { ..supplied, deductions: Map() }
   everyone = teams_in(matches)
   beaten_by = everyone.map(team => everyone.count(rival => beats(rival, team, matches, book)))
   for i, team in everyone {
@@ -147,7 +157,7 @@ pub fn record(team: Str, matches: [Match], book: Rulebook) -> Text {
 
   sign = if scored > conceded { "+" } else { "" }
   "{wins + draws + losses} {wins} {draws} {losses} {scored} {conceded} "
-    + "{sign}{scored - conceded} {wins * book.win + draws * book.draw}"
+    + "{sign}{scored - conceded} {wins * book.win + draws * book.draw - deduction(team, book)}"
 }
 
 // Whether the list is the matches' teams, once each. The model knows no spelling but ASCII's case.

@@ -13,9 +13,15 @@ def as_tuples(matches):
     ]
 
 
+def as_totals(team, record):
+    figures = asdict(record)
+    figures["points_earned"] = figures.pop("points")
+    return Totals(team=team, **figures)
+
+
 def totals(matches, rules):
     records = scoreboard.totals(as_tuples(matches), rules.win, rules.draw)
-    return [Totals(team=team, **asdict(record)) for team, record in records.items()]
+    return [as_totals(team, record) for team, record in records.items()]
 
 
 def order(matches, rules):

@@ -12,8 +12,11 @@ pub data Totals {
   goals_scored: Size = 0,
   goals_conceded: Size = 0,
   away_goals: Size = 0,
-  points: Size = 0,
+  points_earned: Size = 0,
+  points_deducted: Size = 0,  // The older module doesn't know of this. deductions.stet fills it in.
 }
+
+pub fn Totals.points(self) -> Int { @points_earned - @points_deducted }
 
 pub fn Totals.played(self) -> Int { @wins + @draws + @losses }
 

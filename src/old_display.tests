@@ -16,7 +16,7 @@ test "the totals come from Python, sorted by name" {
       goals_scored: 5,
       goals_conceded: 4,
       away_goals: 3,
-      points: 3,
+      points_earned: 3,
     },
     Totals {
       team: "B",
@@ -25,7 +25,7 @@ test "the totals come from Python, sorted by name" {
       goals_scored: 4,
       goals_conceded: 5,
       away_goals: 1,
-      points: 1,
+      points_earned: 1,
     },
     Totals { team: "C" },
   ]
@@ -62,7 +62,8 @@ test "so does the old display's comparison of two teams' meetings" {
 // Returns false if the league has a circle, where all that's certain is that points come first.
 fn check_old_order(matches: [Match], book: Rulebook) -> Bool {
   shown = order(matches, book)
-  expect shown.map(team => -model.season_total(team, :points, matches, book)).is_sorted()
+  as_earned = Rulebook { ..book, deductions: Map() }
+  expect shown.map(team => -model.season_total(team, :points, matches, as_earned)).is_sorted()
   expected = model.old_order(matches, book) else return false
   expect shown == expected
   true

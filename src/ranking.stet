@@ -1,4 +1,5 @@
 // Puts the whole league in order, by splitting each tie until no rule divides what's left.
+import ./deductions { deducted }
 import ./old_display { OldModule, Totals }
 import ./rulebook { Rulebook, Step }
 import ./season { Match }
@@ -66,16 +67,18 @@ pub fn standings(matches: [Match], book: Rulebook) -> List<Row> {
 
   claim if succeeds { result.all_distinct(row => row.totals.team) }
 
-  // The totals are the older module's, for these matches and these rules.
+  // The totals are the older module's, for these matches and these rules, less deductions.
   claim if succeeds {
     any OldModule.totals(given, rules) returned league {
-      given == matches and rules.are_from(book) and is_table_of(result, league, matches, book)
+      given == matches
+        and rules.are_from(book)
+        and is_table_of(result, league.map(each => deducted(each, book)), matches, book)
     }
   }
 
   claim if succeeds { is_numbered_from(1, result) }
 
-  totals = old_display.totals(matches, book)
+  totals = deductions.apply(old_display.totals(matches, book), book)
   rows = rank(totals, 0, matches, book, top: 1, earlier: [])
   proof permutation_map(rows.map(row => row.totals), totals, each => each.team)
   prove rows.map(row => row.totals).map(each => each.team) == rows.map(row => row.totals.team)

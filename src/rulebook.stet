@@ -1,6 +1,7 @@
 // The competition's rules, which the crew supplies as JSON.
 import format { Flat }
 import json { Json }
+import system
 
 // What a rule compares. More is always better.
 pub table Figure  | label: Str {
@@ -60,6 +61,8 @@ pub type StartAgain = always | after_head_to_head
 // How many matches with a score every pair of tied teams needs, before their mini-table counts.
 pub type Meetings = Int where it >= 1
 
+pub type Deduction = Int where 1 <= it <= 9999
+
 // As with goals, the limit keeps a season's totals from overflowing.
 pub type Points = Int where 0 <= it <= 9999
 
@@ -69,6 +72,7 @@ pub data Rulebook {
   tiebreakers: List<Step>,
   start_again: StartAgain = :always,
   min_meetings: Meetings? = none,
+  deductions: Map<Text, Deduction> = Map(),  // The names are as the rules spell them.
 } where draw <= win, "a draw can't be worth more than a win"
 
 Rulebook is Json { null_is_none = false }
@@ -84,4 +88,10 @@ pub data RulesFile { book: Flat<Rulebook>, teams: List<Text>?, fixture_limit: Fi
 
 RulesFile is Json { null_is_none = false }
 
-pub fn parse(text: Str) -> RulesFile { json.decode_strict<RulesFile>(text) }
+pub fn parse(text: Str) -> RulesFile {
+  json.decode_strict<RulesFile>(text) catch e {
+    // json's own message puts a * in place of a Map's key, but the crew needs the team's name.
+    if e.path.starts_with("deductions") { fail e.with_logged_path(system.unquoted_line(e.path)) }
+    fail e
+  }
+}

@@ -70,5 +70,9 @@ pub fn random_regulations(seed: u64) -> Rulebook {
 
   if rng.below(2) == 0 { book.start_again = :after_head_to_head }
   if rng.below(2) == 0 { book.min_meetings = 1 + rng.below(2) }
+  for club in Club.all {
+    if rng.below(8) == 0 { book.deductions[club.name.upper_ascii()] = 1 + rng.below(4) }
+  }
+
   book
 }

@@ -154,7 +154,7 @@ fn value_by(rule: Rule, totals: Totals, mini_league: [Match], book: Rulebook) ->
 
 fn season_figure(totals: Totals, figure: Figure) -> Int {
   match figure {
-    :points => totals.points
+    :points => totals.points()
     :goal_difference => totals.goal_difference()
     :goals_scored => totals.goals_scored
     :away_goals => totals.away_goals
