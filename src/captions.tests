@@ -1,5 +1,9 @@
+import ./model
 import ./rulebook { Rule, Rulebook }
-import ./samples { circle, one_by_one, played, round_robin, unplayed, usual_rules }
+import ./samples {
+  circle, one_by_one, played, random_regulations, round_robin, unfinished_season, unplayed,
+  usual_rules,
+}
 import ./season { Match }
 
 fn captions_for(matches: [Match]) -> List<Text> {
@@ -95,5 +99,40 @@ test "a caption accounts once for each rival on the same points" (seed: u64, boo
       expect caption(row, rows).count(rival.totals.team)
         == Int(rival.totals.points() == row.totals.points())
     }
+  }
+}
+
+// Returns the captions that it checked.
+fn check_against_model(matches: [Match], book: Rulebook) -> List<Text> {
+  rows = ranking.standings(matches, book)
+  expect rows.map(row => (row.place, row.totals.team)) == model.places(matches, book)
+  for row in rows {
+    expect caption(row, rows).cut('.').1 == model.reasons(row.totals.team, matches, book)
+  }
+
+  rows.map(row => caption(row, rows))
+}
+
+test "places and their reasons match the model, under any regulations" {
+  for seed in 0..1500 {
+    book = random_regulations(u64(seed + 5000))
+    _ = check_against_model(round_robin(u64(seed)), book)
+    _ = check_against_model(unfinished_season(u64(seed)), book)
+  }
+}
+
+test "and so they do while teams wait for their return matches" {
+  book = Rulebook { ..usual_rules, min_meetings: 2, start_again: each(rulebook.StartAgain.all) }
+  var said = List<Text>()
+  for seed in 0..1000 {
+    said.append(check_against_model(unfinished_season(u64(seed)), book))
+  }
+
+  // Only going back can bring a smaller tie to these rules' mini-tables.
+  waits_twice = said.count(line => line.count("count yet") >= 2)
+  counts_later = said.count(line => line.contains("count yet") and line.contains("in a mini-table"))
+  match book.start_again {
+    :always => { expect waits_twice >= 10 and counts_later >= 10 }
+    :after_head_to_head => { expect waits_twice == 0 and counts_later == 0 }
   }
 }

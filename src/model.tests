@@ -56,14 +56,47 @@ fn have_met(teams: [Text], matches: [Match], times: Int) -> Bool {
   true
 }
 
-// Follows one team, dropping its rivals as the rules put them above or below it.
-fn place(team: Str, everyone: [Text], matches: [Match], book: Rulebook) -> Int {
+// Such as "A, B and C". The model's leagues are too small for a list to be counted.
+fn in_words(names: [Text]) -> Text {
+  (most, last) = (names[..names.size - 1], names[names.size - 1])
+  if most.is_empty() { last } else { "{most.join(", ")} and {last}" }
+}
+
+// What a caption says of one rule, given the figures of the teams that were still equal.
+fn sentence(team: Str, ours: Int, rule: Rule, table_size: Int, figures: [(Text, Int)]) -> Text {
+  var own = "", above = List<Text>(), below = List<Text>()
+  for (name, value) in figures.sorted_by(((name, value)) => (-value, name[..])) {
+    sign = if rule.name.ends_with("difference") and value > 0 { "+" } else { "" }
+    shown = "{name} ({sign}{value})"
+    if name == team { own = shown }
+    if value > ours { above.push(shown) }
+    if value < ours { below.push(shown) }
+  }
+
+  var sides = List<Text>()
+  if above.size > 0 { sides.push("behind {in_words(above)}") }
+  if below.size > 0 { sides.push("ahead of {in_words(below)}") }
+  if sides.is_empty() { return "" }
+  words = rule.name.replace("_", " ")
+  basis: Text = match words.strip_prefix("head to head ") {
+    some(rest) => "{rest} in a mini-table of {table_size}"
+    none => "overall {words}"
+  }
+
+  " On {basis}, {own} are {sides.join(" but ")}."
+}
+
+// Follows one team, dropping its rivals as the rules put them above or below it. Returns its place,
+// and what its caption says after the first sentence.
+fn follow(team: Str, everyone: [Text], matches: [Match], book: Rulebook) -> (Int, Text) {
   steps = [Step.single(:points)] + book.tiebreakers
-  var tied = copy everyone, above = 0, next = 0
+  var tied = copy everyone, above = 0, next = 0, said = "", has_said_too_early = false
   while next < steps.size {
     rules = opened_out(steps[next])
     is_mini = rules[0].name.starts_with("head_to_head")
     if is_mini and not have_met(tied, matches, book.min_meetings else 0) {
+      if not has_said_too_early { said.add(" A mini-table of {tied.size} doesn't count yet.") }
+      has_said_too_early = true
       next += 1
       continue
     }
@@ -72,15 +105,31 @@ fn place(team: Str, everyone: [Text], matches: [Match], book: Rulebook) -> Int {
     size_before = tied.size
     for rule in rules {
       ours = figure(team, opponents, rule, matches, book)
+      figures = tied.map(each => (each, figure(each, opponents, rule, matches, book)))
+      if next > 0 { said.add(sentence(team, ours, rule, size_before, figures)) }
       above += tied.count(rival => figure(rival, opponents, rule, matches, book) > ours)
       tied.retain(rival => figure(rival, opponents, rule, matches, book) == ours)
     }
 
+    if tied.size < size_before { has_said_too_early = false }
     goes_back = is_mini or book.start_again == :always
     next = if tied.size < size_before and goes_back { 0 } else { next + 1 }
   }
 
-  above + 1
+  level = tied.filter(rival => rival != team)
+  if level.size > 0 {
+    said.add(" No rule separates them from {in_words(level.sorted())}.")
+  }
+
+  (above + 1, said)
+}
+
+fn place(team: Str, everyone: [Text], matches: [Match], book: Rulebook) -> Int {
+  follow(team, everyone, matches, book).0
+}
+
+pub fn reasons(team: Str, matches: [Match], book: Rulebook) -> Text {
+  follow(team, teams_in(matches), matches, book).1
 }
 
 // In the order that they first appear.

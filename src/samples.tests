@@ -51,6 +51,24 @@ pub fn round_robin(seed: u64) -> List<Match> {
   matches
 }
 
+// Home and away, with few goals and some matches still to come.
+pub fn unfinished_season(seed: u64) -> List<Match> {
+  var rng = random.new(seed), matches = List<Match>()
+  for home in Club.all {
+    for away in Club.all.filter(club => club != home) {
+      matches.push(
+        if rng.below(4) == 0 {
+          unplayed(home.name, away.name)
+        } else {
+          played(home.name, rng.below(2), rng.below(2), away.name)
+        }
+      )
+    }
+  }
+
+  matches
+}
+
 // Up to three tiebreakers, and few enough points that different records often earn the same.
 pub fn random_rules(seed: u64) -> Rulebook {
   var rng = random.new(seed), tiebreakers = List<Rule>()
