@@ -92,8 +92,7 @@ pub fn standings(matches: [Match], book: Rulebook) -> List<Row> {
   rows
 }
 
-// Ranks the teams that the `earlier` ties have left tied for the places from `top` down, by the
-// steps from `start` on.
+// Ranks the teams that are tied for the places from `top` down, by the steps from `start` on.
 fn rank(
   tied: [Totals],
   start: Int,

@@ -1,9 +1,11 @@
 // One round in breaking a tie: finding the first rule or block that tells any of the tied teams
 // apart.
-import ./meetings { have_all_met }
+import ./meetings { have_all_met, times_met }
 import ./old_display { Totals }
 import ./rulebook { Figure, Rule, Rulebook, Step }
 import ./season { Goals, Match }
+
+part proofs/tiebreak
 
 // A team, and what it has by each rule of a step. Lists compare by their first difference, so the
 // better team has the greater list.
@@ -110,11 +112,13 @@ pub fn examine(tied: [Totals], start: Int, matches: [Match], book: Rulebook) -> 
   if tied.size < 2 { return tie }
   mini_league = matches_among(tied, matches)
   counts = meetings.mini_table_counts(tied, mini_league, book)
+  proof meetings_are_in_mini_league(tied, matches, book)
   steps = book.steps()
   for at in start..steps.size {
     invariant deciding_index(tied, start, matches, book) == deciding_index(tied, at, matches, book)
 
     step = steps[at]
+    prove step == step_at(at, book)
     if step.is_head_to_head() and not counts {
       tie.was_too_early = true
       continue

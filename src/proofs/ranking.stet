@@ -280,6 +280,7 @@ proof fn same_teams_have_same_step(
   }
 
   claim deciding_step(tied, start, matches, book) == deciding_step(relisted, start, matches, book)
+  claim next_start(tied, start, matches, book) == next_start(relisted, start, matches, book)
 
   filter_same(matches, game => is_among(game, tied), game => is_among(game, relisted))
 
