@@ -72,7 +72,7 @@ pub proof fn team_order_is_ignored(
   )
 }
 
-// No tiebreaker can lift a team level with, or above, one that has more points.
+// No tiebreaker can lift a team level with, or above, one that has more points after deductions.
 pub proof fn points_come_first(
   leader: Totals,
   chaser: Totals,
@@ -85,6 +85,49 @@ pub proof fn points_come_first(
     < teams_above(chaser, league, 0, matches, book)
 
   better_finishes_above(leader, chaser, :single(:points), league, 0, matches, book)
+}
+
+// Until two teams have met often enough, only an overall rule can put one above the other.
+pub proof fn no_mini_table_decides_early(
+  upper: Totals,
+  lower: Totals,
+  tied: [Totals],
+  start: Int,
+  matches: [Match],
+  book: Rulebook,
+) {
+  require tied.has(upper), tied.has(lower), upper.team != lower.team
+  require book.min_meetings is some(needed) and times_met(upper.team, lower.team, matches) < needed
+  require teams_above(upper, tied, start, matches, book)
+    < teams_above(lower, tied, start, matches, book)
+  claim any rule: Rule { is_better_overall(upper, lower, rule, book) }
+  decreases tied.size
+
+  step = deciding_step(tied, start, matches, book) else return
+  prove not have_all_met(tied, matches, book)
+  prove not step.is_head_to_head()
+  :single(rule) = step else return
+  prove rule is :points or book.tiebreakers.has(step)
+  ours = figures(step, upper, tied, matches, book)
+  theirs = figures(step, lower, tied, matches, book)
+  prove ours == [worth(rule, upper, [], [], book)] and theirs == [worth(rule, lower, [], [], book)]
+  if ours > theirs {
+    prove is_better_overall(upper, lower, rule, book)
+  } else if ours < theirs {
+    better_finishes_above(lower, upper, step, tied, start, matches, book)
+  } else {
+    equals_stay_together(upper, lower, step, tied, start, matches, book)
+    still_tied = left_with(lower, step, tied, matches, book)
+    next = next_start(tied, start, matches, book)
+    no_mini_table_decides_early(upper, lower, still_tied, next, matches, book)
+  }
+}
+
+// The rule is points or one of the book's overall rules, and `upper` has more by it.
+pub spec fn is_better_overall(upper: Totals, lower: Totals, rule: Rule, book: Rulebook) -> Bool {
+  (rule is :points or book.tiebreakers.has(:single(rule)))
+    and not rule.is_head_to_head
+    and worth(rule, upper, [], [], book) > worth(rule, lower, [], [], book)
 }
 
 pub spec fn sharing_place(
