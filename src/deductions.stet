@@ -1,7 +1,8 @@
 // The points that the rules take away from teams.
 import ./old_display { Totals }
-import ./rulebook { Rulebook }
+import ./rulebook { Rule, Rulebook }
 import ./season { Match, team_key }
+import ./tiebreak { is_among, worth }
 
 pub type BadName = given_twice(Text, Text) | in_no_match(Text)
 
@@ -15,12 +16,29 @@ pub BadName is Shown {
   }
 }
 
+pub spec fn names_no_team_twice(book: Rulebook) -> Bool {
+  book.deductions.keys().all_distinct(name => team_key(name))
+}
+
 // Refuses any deduction that `apply` would leave out.
 pub fn check_names(book: Rulebook, matches: [Match]) {
+  claim succeeds
+    == (names_no_team_twice(book) and book.deductions.keys().all(name => {
+      season.teams(matches).keys().any(team => team_key(team) == team_key(name))
+    }))
+
   if book.deductions.is_empty() { return }
   playing = Set.of(season.teams(matches).keys().map(team => team_key(team)))
   var by_key = Map<Text, Text>()
-  for name in book.deductions.keys() {
+  names = book.deductions.keys()
+  for at, name in names {
+    invariant every key: Text {
+      by_key.has(key) == names[..at].any(each => team_key(each) == key)
+    }
+
+    invariant names[..at].all_distinct(each => team_key(each))
+    invariant names[..at].all(each => playing.has(team_key(each)))
+
     key = team_key(name)
     if not playing.has(key) { fail BadName.in_no_match(name) }
     if by_key.get(key) is some(first) { fail BadName.given_twice(first, name) }
@@ -48,4 +66,36 @@ pub fn apply(league: [Totals], book: Rulebook) -> List<Totals> {
       points_deducted: keys.find(team_key(totals.team)).map(at => given[at].value) else 0,
     }
   })
+}
+
+// A team loses all of its own deduction, and nothing for any other team's.
+pub proof fn team_loses_just_its_deduction(totals: Totals, book: Rulebook) {
+  require names_no_team_twice(book)
+  claim every entry in book.deductions.entry_list() {
+    if team_key(entry.key) == team_key(totals.team) {
+      deducted(totals, book).points() == totals.points_earned - entry.value
+    }
+  }
+
+  claim if book.deductions.keys().all(name => team_key(name) != team_key(totals.team)) {
+    deducted(totals, book).points() == totals.points_earned
+  }
+}
+
+// By every rule but overall points, a team has what it would have if there were no deductions.
+pub proof fn no_other_figure_changes(
+  rule: Rule,
+  totals: Totals,
+  tied: [Totals],
+  matches: [Match],
+  book: Rulebook,
+) {
+  require rule is not :points
+
+  spec after = tied.map(each => deducted(each, book))
+  claim worth(rule, deducted(totals, book), after, matches, book)
+    == worth(rule, totals, tied, matches, Rulebook { ..book, deductions: Map() })
+
+  prove every game in matches { is_among(game, after) == is_among(game, tied) }
+  filter_same(matches, game => is_among(game, after), game => is_among(game, tied))
 }

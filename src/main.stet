@@ -136,6 +136,9 @@ fn run(options: Options) -> Text {
     }
   }
 
+  // No table has to choose between two deductions for one team.
+  claim before ranking.standings(_, given) { deductions.names_no_team_twice(given) }
+
   schedule = read_matches(options.matches)
   rules = read_rules(options.rules)
   check_for_slips(options, schedule, rules)
