@@ -306,3 +306,47 @@ proof fn same_table_in_any_order(
     team_order_is_ignored(row.totals, league, relisted, 0, matches, book)
   }
 }
+
+proof fn same_rule_decides(
+  tied: [Totals],
+  start: Int,
+  rules: [Rule],
+  matches: [Match],
+  book: Rulebook,
+) {
+  require is_plain(book, rules), 0 <= start <= rules.size
+  require every at in 0..start { not rule_separates(rules[at], tied, matches, book) }
+  claim tiebreak.deciding_index(tied, start, matches, book)
+    == rules.find_where(rule => rule_separates(rule, tied, matches, book))
+  decreases rules.size - start
+
+  rule = rules.get(start) else return
+  prove every other in tied {
+    figures(:single(rule), other, tied, matches, book) == [worth(rule, other, tied, matches, book)]
+  }
+
+  prove separates(:single(rule), tied, matches, book) == rule_separates(rule, tied, matches, book)
+  if not rule_separates(rule, tied, matches, book) {
+    same_rule_decides(tied, start + 1, rules, matches, book)
+  }
+}
+
+proof fn one_rule_divides_alike(
+  team: Totals,
+  rule: Rule,
+  tied: [Totals],
+  matches: [Match],
+  book: Rulebook,
+) {
+  spec step = Step.single(rule)
+  spec ours = worth(rule, team, tied, matches, book)
+  claim left_with(team, step, tied, matches, book)
+    == tied.filter(other => worth(rule, other, tied, matches, book) == ours)
+  claim tied.count(
+    other => figures(step, other, tied, matches, book) > figures(step, team, tied, matches, book)
+  ) == tied.count(other => worth(rule, other, tied, matches, book) > ours)
+
+  prove every other: Totals {
+    figures(step, other, tied, matches, book) == [worth(rule, other, tied, matches, book)]
+  }
+}

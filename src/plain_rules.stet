@@ -1,0 +1,54 @@
+// Rules that use none of the options give the places that they gave before there were any.
+part of ranking
+
+// The book has just these rules, points included, with no block and no other option for ties.
+pub spec fn is_plain(book: Rulebook, rules: [Rule]) -> Bool {
+  book.start_again is :always
+    and book.min_meetings is none
+    and rules.size == 1 + book.tiebreakers.size
+    and every at, rule in rules { tiebreak.step_at(at, book) == :single(rule) }
+}
+
+spec fn rule_separates(rule: Rule, tied: [Totals], matches: [Match], book: Rulebook) -> Bool {
+  any other in tied {
+    worth(rule, other, tied, matches, book) != worth(rule, tied[0], tied, matches, book)
+  }
+}
+
+// `teams_above` as it was. The first rule that separates any teams decides, and they start again.
+pub spec fn plain_teams_above(
+  team: Totals,
+  tied: [Totals],
+  rules: [Rule],
+  matches: [Match],
+  book: Rulebook,
+) -> Int {
+  decreases tied.size
+
+  at = rules.find_where(rule => rule_separates(rule, tied, matches, book)) else return 0
+  ours = worth(rules[at], team, tied, matches, book)
+  still_tied = tied.filter(other => worth(rules[at], other, tied, matches, book) == ours)
+  tied.count(other => worth(rules[at], other, tied, matches, book) > ours)
+    + plain_teams_above(team, still_tied, rules, matches, book)
+}
+
+pub proof fn plain_rules_keep_their_places(
+  team: Totals,
+  tied: [Totals],
+  rules: [Rule],
+  matches: [Match],
+  book: Rulebook,
+) {
+  require is_plain(book, rules)
+  claim teams_above(team, tied, 0, matches, book)
+    == plain_teams_above(team, tied, rules, matches, book)
+  decreases tied.size
+
+  same_rule_decides(tied, 0, rules, matches, book)
+  at = rules.find_where(rule => rule_separates(rule, tied, matches, book)) else return
+  prove deciding_step(tied, 0, matches, book) == Step.single(rules[at])
+  prove next_start(tied, 0, matches, book) == 0
+  one_rule_divides_alike(team, rules[at], tied, matches, book)
+  still_tied = left_with(team, :single(rules[at]), tied, matches, book)
+  plain_rules_keep_their_places(team, still_tied, rules, matches, book)
+}
