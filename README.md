@@ -78,6 +78,54 @@ default), and the `tiebreakers` in order.
 A tie is split by the first rule that tells any of its teams apart. Teams that are still tied start
 again from the first rule, with a mini-table of just their own matches.
 
+### Following a competition's regulations
+
+Four options work in every command, alone or together.
+
+**A block** is an entry of `tiebreakers` that's a list of one or more head-to-head rules. One
+mini-table is drawn up for the tied teams, and they're ordered on it by the first rule, then the
+second, and so on. If that separates any, those still equal start again from the first tiebreaker.
+
+**`start_again`** is `"always"` by default. With `"after_head_to_head"`, the teams that an overall
+rule's split leaves tied go on to the next entry. If the entries run out they're level, even if an
+earlier one would now separate them. A head-to-head rule's or a block's split always starts again.
+
+**`min_meetings`** is a whole number of at least 1. Head-to-head rules and blocks are passed over
+unless every pair of the tied teams has that many matches with a score, at either ground, and the
+caption says so. The live match counts, and each smaller tie is judged afresh.
+
+**`deductions`** takes from 1 to 9999 points off a team, as in `{"Avon": 3}`. What's left, which may
+be negative, is shown and decides who is ahead and who is tied, but mini-tables ignore deductions.
+The caption and a note under the table give the amount. Names are compared as `--home` is, and one
+that's in no match, or a team that's given twice, is refused.
+
+The old display gets each block opened out in order. It knows nothing of the three keys, and
+`compare` reports the places that it therefore gets wrong.
+
+These rules break ties [UEFA's way](example/uefa.json), which puts Romania top of Euro 2024's
+Group E:
+
+    {
+      "tiebreakers": [
+        ["head_to_head_points", "head_to_head_goal_difference", "head_to_head_goals_scored"],
+        "goal_difference",
+        "goals_scored"
+      ],
+      "start_again": "after_head_to_head"
+    }
+
+These [wait for two meetings](example/two_meetings.json) before a mini-table counts:
+
+    {
+      "tiebreakers": [
+        "head_to_head_points",
+        "head_to_head_goal_difference",
+        "goal_difference",
+        "goals_scored"
+      ],
+      "min_meetings": 2
+    }
+
 ### Catching slips
 
 The rules may also say what the matches should look like. Every command then refuses a file that

@@ -15,6 +15,13 @@ expect_line '  1  Avon     2  2  0  0   3   0  +3    6'
 standings compare --home Calder --away Avon
 expect_line 'The old display would be wrong on 3 of 16 scorelines.'
 
+# On this score, the example's own rules give Brent, Calder, Avon. README.md's ready rules don't go
+# back to Calder's win over Avon, and the two have scored as many goals.
+for rules in uefa.json two_meetings.json; do
+  "$PROGRAM" table --matches matches.csv --rules $rules --home Calder --away Avon --score 2-0 > out
+  expect_line ' =2  Avon     3  2  0  1   3   2  +1    6'
+done
+
 # Output that's lost mustn't pass for a finished table.
 if [ -w /dev/full ]; then
   code=0

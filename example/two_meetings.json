@@ -1,0 +1,9 @@
+{
+  "tiebreakers": [
+    "head_to_head_points",
+    "head_to_head_goal_difference",
+    "goal_difference",
+    "goals_scored"
+  ],
+  "min_meetings": 2
+}
