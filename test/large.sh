@@ -32,6 +32,25 @@ test "$(grep -c "No rule separates them from $((teams - 1)) other teams" out)" -
 standings compare
 grep -q 'wrong on 16 of 16 scorelines' out
 
+# All four options at once. Every team has the largest deduction, so they're all still tied.
+cat > rules.json <<END
+{
+  "tiebreakers": [["head_to_head_points", "head_to_head_goal_difference"], "goal_difference"],
+  "start_again": "after_head_to_head",
+  "min_meetings": 2,
+  "deductions": {$(seq -s , -f '"team %g": 9999' "$teams")}
+}
+END
+standings table --score 1-0
+test "$(grep -c '^ =1 ' out)" -eq "$teams"
+test "$(grep -c ': 9,999 points deducted$' out)" -eq "$teams"
+
+standings captions --score 1-0
+test "$(grep -c 'a deduction of 9,999. No rule separates' out)" -eq "$teams"
+
+standings compare
+grep -q 'wrong on 16 of 16 scorelines' out
+
 # The most scorelines that may be asked for, on a season of a real size.
 league 20
 standings compare --more 20
