@@ -97,5 +97,4 @@ pub proof fn no_other_figure_changes(
     == worth(rule, totals, tied, matches, Rulebook { ..book, deductions: Map() })
 
   prove every game in matches { is_among(game, after) == is_among(game, tied) }
-  filter_same(matches, game => is_among(game, after), game => is_among(game, tied))
 }

@@ -104,18 +104,16 @@ pub proof fn no_mini_table_decides_early(
   decreases tied.size
 
   step = deciding_step(tied, start, matches, book) else return
-  prove not have_all_met(tied, matches, book)
-  prove not step.is_head_to_head()
+
+  // While these two are both in the tie, it has no mini-table.
+  prove not have_all_met(tied, matches, book) and not step.is_head_to_head()
   :single(rule) = step else return
-  prove rule is :points or book.tiebreakers.has(step)
   ours = figures(step, upper, tied, matches, book)
   theirs = figures(step, lower, tied, matches, book)
   prove ours == [worth(rule, upper, [], [], book)] and theirs == [worth(rule, lower, [], [], book)]
-  if ours > theirs {
-    prove is_better_overall(upper, lower, rule, book)
-  } else if ours < theirs {
+  if ours < theirs {
     better_finishes_above(lower, upper, step, tied, start, matches, book)
-  } else {
+  } else if ours == theirs {
     equals_stay_together(upper, lower, step, tied, start, matches, book)
     still_tied = left_with(lower, step, tied, matches, book)
     next = next_start(tied, start, matches, book)

@@ -1,6 +1,6 @@
 // One round in breaking a tie: finding the first rule or block that tells any of the tied teams
 // apart.
-import ./meetings { have_all_met, times_met }
+import ./meetings { have_all_met }
 import ./old_display { Totals }
 import ./rulebook { Figure, Rule, Rulebook, Step }
 import ./season { Goals, Match }

@@ -161,11 +161,6 @@ proof fn equals_stay_together(
     other => figures(step, other, tied, matches, book)
       == figures(step, second, tied, matches, book),
   )
-  count_same(
-    tied,
-    other => figures(step, other, tied, matches, book) > figures(step, first, tied, matches, book),
-    other => figures(step, other, tied, matches, book) > figures(step, second, tied, matches, book),
-  )
 }
 
 proof fn equal_values_divide_alike(
@@ -321,11 +316,6 @@ proof fn same_rule_decides(
   decreases rules.size - start
 
   rule = rules.get(start) else return
-  prove every other in tied {
-    figures(:single(rule), other, tied, matches, book) == [worth(rule, other, tied, matches, book)]
-  }
-
-  prove separates(:single(rule), tied, matches, book) == rule_separates(rule, tied, matches, book)
   if not rule_separates(rule, tied, matches, book) {
     same_rule_decides(tied, start + 1, rules, matches, book)
   }
