@@ -147,13 +147,19 @@ stays within the limit still counts, so it helps to list the matches that are st
 ### Proved
 
 The table, given the older module's totals:
-- It has the totals that the older module gave for these matches and the supplied rules, and every
-  team is in it exactly once.
-- Each team gets the place that this splitting gives it. A mini-table counts exactly the matches
-  among the teams still tied, and each adds the right points, goals and wins.
+- It has the totals that the older module gave for these matches and the supplied rules, less
+  deductions, and every team is in it exactly once.
+- Each team gets the place that this splitting gives it, under any of the four options. A mini-table
+  counts exactly the matches among the teams that are tied when its rule or block is reached, and
+  each adds the right points, goals and wins.
+- Rules with none of the four options give the places that they gave before there were any.
+- Until two teams have met `min_meetings` times, one is above the other only if it has more points,
+  or is better by one of the supplied overall rules.
+- A team loses exactly its own deduction, and no figure but its overall points changes.
 - Given the same totals, neither their order nor that of the matches changes a team's place.
-- If no rule splits a tie, its teams share a place, and no rule separates the teams that share one.
-- A team with more points always has a better place.
+- If no rule splits a tie, its teams share a place, and no rule that's applied to the teams that
+  share one separates them. Without `start_again` or `min_meetings`, every rule is applied.
+- A team with more points after deductions always has a better place.
 - The rows run from top to bottom, and the places as in 1, 2, 2, 4.
 
 The live match and `compare`:
@@ -161,7 +167,7 @@ The live match and `compare`:
   none. The live score goes into that match, and every other stays as and where it was.
 - Each scoreline in the range is tried once, and no other is. There are never more than 441.
 - A team's old place is its position in the order that the older module gave for that scoreline,
-  under the supplied rules.
+  under the supplied points and tiebreakers, with each block opened out in order.
 - A scoreline is "right" exactly when every team's old place is its proper one, so never when teams
   are level. It's "out of order" exactly when the old display has a team above one with a better
   place. It gets as many corrections as there are misplaced teams, with their old places.
@@ -170,6 +176,7 @@ The checks for slips, in every command and on every scoreline:
 - When the teams are listed, any table has exactly those teams, once each.
 - When there's a fixture limit, no table counts a fixture more often, the live match included.
 - Each check refuses a file just when it breaks that key's rule.
+- The names in `deductions` are refused just when one is in no match, or a team is given twice.
 
 The command doesn't exit with 0 after the older module has failed, or listed the wrong teams.
 
@@ -186,14 +193,16 @@ The older module lists each team in the matches exactly once. If it doesn't, no 
 - **The Python:** its totals, that they don't depend on the order of the matches, and its old order.
   A circle's old order is an accident of how Python sorts, so beyond a few examples it's only tested
   to put points first.
-- **The input:** reading the files, deciding whether two names are one team's, and passing the
-  matches and the options to each command.
+- **The input:** reading the files, refusing a key's bad value, deciding whether two names are one
+  team's, and passing the matches and the options to each command.
 - **The checks for slips:** which line and which names a refusal gives, and that files that pass get
   the same output as they would without the keys.
-- **The rules' names:** which figure each stands for, whether it's head-to-head, and reading that
-  figure from the totals.
-- **The output:** the captions, the `=` and "joint" of level teams and the order that they're listed
-  in, the two live teams' positions in `compare`, the layout, and which exit code a failure gets.
+- **The rules' names:** which figure each stands for, whether it's head-to-head, which rules an
+  entry of `tiebreakers` holds, and reading a figure from the totals.
+- **The output:** the captions, including when they say that a mini-table doesn't count yet, the
+  notes on deductions, the `=` and "joint" of level teams and the order that they're listed in, the
+  two live teams' positions in `compare`, the layout, and which exit code a failure gets.
 
 The tests run each command on generated leagues and rules. They compare its rows, its verdicts and
-each caption's first sentence with those of a separate plain model, in src/model.tests.
+each caption's first sentence with those of a separate plain model, in src/model.tests. The rest of
+each caption is compared with the model's too, without going through the command.
