@@ -1,7 +1,13 @@
 # Notes
 
 ## Open questions
-None.
+**What should be shown when level teams compete for the last places that go through?** With
+`"qualify": 2` and places 1, =2, =2, 4, the ticket's line would follow the second row. But level
+teams are listed by name, so the alphabet would send one through and put the other out, against
+rule 4. For now, neither goes through or misses out. The line follows the teams above them, and is
+left out if there are none. A note says `Undecided: 2 teams are level for 1 place`, and their
+captions end with `As it stands, their qualification is undecided.` Is that the wording that the
+crew wants, or should the rules be able to give a last resort, such as the result of drawing lots?
 
 ## Rules that must always hold
 1. Every team appears in the table exactly once.
@@ -22,6 +28,11 @@ None.
     they got before there were such options.
 12. No mini-table decides a place before its teams have met as often as the rules ask.
 13. A deduction changes no figure but that team's overall points.
+14. Rules without `qualify` get exactly the answers that they got before there was such a key.
+15. `qualify` never changes a place, a figure or a verdict.
+16. The table and the captions agree on who goes through.
+17. Level teams are all told the same about going through, and no more than `qualify` teams are told
+    that they do.
 
 ## Other rules
 - Without `min_meetings`, a mini-table counts even if its teams haven't all met. So mid-season a
@@ -40,8 +51,9 @@ None.
 - The old display can't show teams as level, so any level teams make it wrong. That's reported as
   "splits level teams", unless it also has teams "out of order".
 - A team with no result yet is in the table, with no points. A loss earns nothing.
-- An empty `deductions` deducts nothing. A deduction or a `min_meetings` that's written as `1.0` is
-  refused.
+- An empty `deductions` deducts nothing. A deduction, a `min_meetings` or a `qualify` that's written
+  as `1.0` is refused.
+- `qualify` is checked against all the teams in the matches, including any with no result yet.
 - Only exactly 1 is a "point", so it's "-1 points". Captions and notes write points and deductions
   with commas, as in 1,000.
 - A repeated line counts as another match, unless it goes over `fixture_limit`.
