@@ -8,6 +8,7 @@ import ./display
 import ./forecast { MoreGoals }
 import ./live { LiveMatch }
 import ./old_display { OldModule }
+import ./qualifying
 import ./ranking
 import ./rulebook { RulesFile }
 import ./season { Match, Schedule, Score }
@@ -76,12 +77,14 @@ fn check_for_slips(options: Options, schedule: Schedule, rules: RulesFile) {
     if rules.teams is some(listed) { slips.check_teams(schedule, listed) }
     if rules.fixture_limit is some(limit) { slips.check_fixtures(schedule, limit) }
     deductions.check_names(rules.book.value, schedule.matches)
+    if rules.qualify is some(qualify) { qualifying.check(qualify, schedule.matches) }
   } catch failure {
     fail BadInput {
       message: match failure {
         season.BadLine(e) => "{options.matches.text()}: {e}"
         slips.BadList(e) => "{options.rules.text()}: {e}"
         deductions.BadName(e) => "{options.rules.text()}: {e}"
+        qualifying.NobodyMissesOut(e) => "{options.rules.text()}: {e}"
       },
     }
   }

@@ -734,3 +734,32 @@ test "the largest deduction, for a team with no result, in any spelling that --h
       .ends_with("Queen's Park are 2nd with -9,999 points, after a deduction of 9,999.\n")
   })
 }
+
+test "qualify is a whole number of at least 1, and less than the number of teams" with scenarios {
+  value = each("0", "-1", "2", "3", "99999999999999999999", "1.0", "1.5", `"1"`, "true", "null")
+  expect_refusal("\"tiebreakers\": [], \"qualify\": {value}", naming: "qualify")
+}
+
+const last_round = """
+  Avon,Brent,2,0
+  Calder,Derwent,1,0
+  Avon,Calder,1,1
+  Brent,Derwent,3,1
+  Derwent,Avon,0,1
+  Brent,Calder,,
+  """
+
+// Rules under which that many teams go through.
+fn top(qualify: Int) -> Text {
+  "\"tiebreakers\": [\"head_to_head_points\", \"goal_difference\"], \"qualify\": {qualify}"
+}
+
+test "somebody has to go through, and somebody has to miss out" with scenarios {
+  scenarios.run(main, autostart: false, () => {
+    expect run_with(last_round, top(0), "captions")
+      == refused(`rules.json: "qualify": must be at least 1`)
+    expect run_with(last_round, top(4), "table")
+      == refused(`rules.json: "qualify": must be less than the number of teams, which is 4`)
+    expect run_with(last_round + "\nAvon,Eden,,", top(4), "table").exit_code == 0
+  })
+}

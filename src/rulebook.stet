@@ -83,8 +83,17 @@ pub fn Rulebook.steps(self) -> List<Step> { [Step.single(:points)] + @tiebreaker
 // The most lines that may have the same home team and the same away team.
 pub type FixtureLimit = Int where it >= 1
 
-// What's only for catching slips stays out of the Rulebook, so that it can't change a table.
-pub data RulesFile { book: Flat<Rulebook>, teams: List<Text>?, fixture_limit: FixtureLimit? }
+// How many teams go through from the top of the table.
+pub type Qualify = Int where it >= 1
+
+// What's only for catching slips or showing who goes through stays out of the Rulebook, so that it
+// can't change a place or a figure.
+pub data RulesFile {
+  book: Flat<Rulebook>,
+  teams: List<Text>?,
+  fixture_limit: FixtureLimit?,
+  qualify: Qualify?,
+}
 
 RulesFile is Json { null_is_none = false }
 
