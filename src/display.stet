@@ -3,15 +3,16 @@ import unicode
 import ./captions
 import ./forecast { Outcome }
 import ./live { LiveMatch }
+import ./qualifying
 import ./ranking { Row }
-import ./rulebook { Figure }
+import ./rulebook { Figure, Qualify }
 
 // A shared place is marked as in "=2".
 fn place_label(row: Row, rows: [Row]) -> Text {
   if row.level_with(rows).is_empty() { "{row.place}" } else { "={row.place}" }
 }
 
-pub fn league_table(rows: [Row]) -> Text {
+pub fn league_table(rows: [Row], qualify: Qualify?) -> Text {
   var lines: List<List<Text>> = [["Pos", "Team", "P", "W", "D", "L", "GF", "GA", "GD", "Pts"]]
   for row in rows {
     totals = row.totals
@@ -29,19 +30,38 @@ pub fn league_table(rows: [Row]) -> Text {
     ])
   }
 
-  unicode.format_table(lines, lines[0].map(title => if title == "Team" {
-    unicode.Align.left
-  } else {
-    :right
-  })) + deduction_notes(rows)
+  alignments = lines[0].map(title => if title == "Team" { unicode.Align.left } else { :right })
+  var grid = unicode.format_table(lines, alignments), notes = deduction_notes(rows)
+  if qualify is some(places) {
+    grid = with_line_under(qualifying.teams_through(rows, places), grid)
+    notes = undecided_note(rows, places) + notes
+  }
+
+  if notes.is_empty() { grid } else { "{grid}\n{notes}" }
+}
+
+// Draws a line under that many of the teams, if any. The grid begins with the column headings.
+fn with_line_under(teams: Int, grid: Str) -> Text {
+  if teams == 0 { return grid }
+  var lines = grid.lines().map(line => "{line}\n")
+  lines.insert(1 + teams, "{"-".repeat(grid.find_or_end('\n'))}\n")
+  lines.join("")
+}
+
+fn undecided_note(rows: [Row], qualify: Qualify) -> Text {
+  level = rows.count(row => qualifying.fate(row, rows, qualify) is :undecided)
+  if level == 0 { return "" }
+  places = qualify - qualifying.teams_through(rows, qualify)
+  "Undecided: {level.with_commas()} teams are level for {places.with_noun("place", "places")}\n"
 }
 
 fn deduction_notes(rows: [Row]) -> Text {
-  notes = rows.filter(row => row.totals.points_deducted > 0).map(row => {
-    "{row.totals.team}: {row.totals.points_deducted.with_noun("point", "points")} deducted\n"
-  })
-
-  if notes.is_empty() { "" } else { "\n{notes.join("")}" }
+  rows
+    .filter(row => row.totals.points_deducted > 0)
+    .map(row => {
+      "{row.totals.team}: {row.totals.points_deducted.with_noun("point", "points")} deducted\n"
+    })
+    .join("")
 }
 
 pub fn caption_lines(rows: [Row]) -> Text {

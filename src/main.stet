@@ -152,7 +152,7 @@ fn run(options: Options) -> Text {
   heading = live_match.map(game => "As it stands: {game.scoreline(score)}\n\n") else ""
   as_it_stands = live_match.map(game => game.season_at(score)) else matches
   match options.command {
-    :table => heading + display.league_table(ranking.standings(as_it_stands, book))
+    :table => heading + display.league_table(ranking.standings(as_it_stands, book), rules.qualify)
     :captions => heading + display.caption_lines(ranking.standings(as_it_stands, book))
     :compare(compare) => {
       game = live_match else fail BadInput { message: "compare needs --home and --away" }

@@ -763,3 +763,120 @@ test "somebody has to go through, and somebody has to miss out" with scenarios {
     expect run_with(last_round + "\nAvon,Eden,,", top(4), "table").exit_code == 0
   })
 }
+
+const group_e = """
+  Romania,Ukraine,3,0
+  Belgium,Slovakia,0,1
+  Slovakia,Ukraine,1,2
+  Belgium,Romania,2,0
+  Slovakia,Romania,1,1
+  Ukraine,Belgium,,
+  """
+
+fn run_group_e(command: Str) -> CommandResult {
+  run_with(group_e, uefa + `, "qualify": 2`, "{command} --home Ukraine --away Belgium")
+}
+
+test "a line follows the teams that go through" with scenarios {
+  expected = """
+    As it stands: Ukraine 1-0 Belgium
+
+    Pos  Team      P  W  D  L  GF  GA  GD  Pts
+      1  Ukraine   3  2  0  1   3   4  -1    6
+      2  Romania   3  1  1  1   4   3  +1    4
+    ------------------------------------------
+      3  Slovakia  3  1  1  1   3   3   0    4
+      4  Belgium   3  1  0  2   2   2   0    3
+    """
+  scenarios.run(main, autostart: false, () => {
+    expect run_group_e("table --score 1-0") == printed(expected)
+  })
+}
+
+test "the line needs no live match, and may leave out just one team" with scenarios {
+  expected = """
+    Pos  Team     P  W  D  L  GF  GA  GD  Pts
+      1  Avon     3  2  1  0   4   1  +3    7
+      2  Calder   2  1  1  0   2   1  +1    4
+      3  Brent    2  1  0  1   3   3   0    3
+    -----------------------------------------
+      4  Derwent  3  0  0  3   1   5  -4    0
+    """
+  scenarios.run(main, autostart: false, () => {
+    expect run_with(last_round, top(3), "table") == printed(expected)
+  })
+}
+
+test "the line goes by points after deductions, whose notes still come last" with scenarios {
+  expected = """
+    As it stands: Brent 0-1 Calder
+
+    Pos  Team     P  W  D  L  GF  GA  GD  Pts
+      1  Calder   3  2  1  0   3   1  +2    7
+    -----------------------------------------
+      2  Avon     3  2  1  0   4   1  +3    3
+      3  Brent    3  1  0  2   3   4  -1    3
+      4  Derwent  3  0  0  3   1   5  -4    0
+
+    Avon: 4 points deducted
+    """
+  scenarios.run(main, autostart: false, () => {
+    expect run_with(
+      last_round,
+      top(1) + `, "deductions": {"Avon": 4}`,
+      "table --home Brent --away Calder --score 0-1",
+    ) == printed(expected)
+  })
+}
+
+test "the line is as long as the headings, whatever the names' characters" with scenarios {
+  scenarios.run(main, autostart: false, () => {
+    lines =
+      run_with("東京ヴェルディ,Alavés,1,0", top(1), "table").stdout.lines().map(line => "{line}")
+    expect lines[0] == "Pos  Team            P  W  D  L  GF  GA  GD  Pts"
+    expect lines[2] == "-".repeat(48) and lines.size == 4
+  })
+}
+
+// Brent and Calder are level, behind Avon.
+const level_for_second = "Avon,Derwent,2,0\nBrent,Calder,1,1"
+
+test "the line doesn't part level teams" with scenarios {
+  expected = """
+    Pos  Team     P  W  D  L  GF  GA  GD  Pts
+      1  Avon     1  1  0  0   2   0  +2    3
+    -----------------------------------------
+     =2  Brent    1  0  1  0   1   1   0    1
+     =2  Calder   1  0  1  0   1   1   0    1
+      4  Derwent  1  0  0  1   0   2  -2   -1
+
+    Undecided: 2 teams are level for 1 place
+    Derwent: 1 point deducted
+    """
+  scenarios.run(main, autostart: false, () => {
+    expect run_with(level_for_second, top(2) + `, "deductions": {"Derwent": 1}`, "table")
+      == printed(expected)
+  })
+}
+
+test "level teams that are all on one side of the line aren't undecided" with scenarios {
+  qualify = each(1, 3)
+  scenarios.run(main, autostart: false, () => {
+    result = run_with(level_for_second, top(qualify), "table")
+    expect result.stdout.lines().size == 6 and result.stdout.lines()[1 + qualify] == "-".repeat(41)
+  })
+}
+
+test "there's no line while nobody goes through, as before the first match" with scenarios {
+  expected = """
+    Pos  Team    P  W  D  L  GF  GA  GD  Pts
+     =1  Avon    0  0  0  0   0   0   0    0
+     =1  Brent   0  0  0  0   0   0   0    0
+     =1  Calder  0  0  0  0   0   0   0    0
+
+    Undecided: 3 teams are level for 2 places
+    """
+  scenarios.run(main, autostart: false, () => {
+    expect run_with("Avon,Brent,,\nBrent,Calder,,", top(2), "table") == printed(expected)
+  })
+}
