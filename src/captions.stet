@@ -1,12 +1,13 @@
 // Says in words why a team is where it is.
+import ./qualifying { Fate }
 import ./ranking { Row }
-import ./rulebook { Rule }
+import ./rulebook { Qualify, Rule }
 import ./tiebreak { Split }
 
 // A caption has to fit on a screen, so it counts the teams in a longer list than this.
 const max_named = 4
 
-pub fn caption(row: Row, rows: [Row]) -> Text {
+pub fn caption(row: Row, rows: [Row], qualify: Qualify?) -> Text {
   team = row.totals.team
   var points = row.totals.points().with_noun("point", "points")
   if row.totals.points_deducted > 0 {
@@ -29,7 +30,15 @@ pub fn caption(row: Row, rows: [Row]) -> Text {
     sentences.push("No rule separates them from {list_teams(level)}.")
   }
 
+  if qualify is some(places) { sentences.push(announce(qualifying.fate(row, rows, places))) }
+
   sentences.join(" ")
+}
+
+table announce(fate: Fate) -> Str {
+  :goes_through => "As it stands, they go through."
+  :undecided    => "As it stands, their qualification is undecided."
+  :misses_out   => "As it stands, they miss out."
 }
 
 // Such as "2nd" or "joint 2nd".

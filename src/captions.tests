@@ -8,7 +8,7 @@ import ./season { Match }
 
 fn captions_for(matches: [Match]) -> List<Text> {
   rows = ranking.standings(matches, usual_rules)
-  rows.map(row => caption(row, rows))
+  rows.map(row => caption(row, rows, qualify: none))
 }
 
 expect [1, 2, 3, 4, 11, 12, 13, 21, 102, 111].map(ordinal).join(" ")
@@ -65,7 +65,7 @@ test "a caption names the figure that decided" {
     (Rule.wins, "wins, A (1) are ahead of B (0)"),
   )
   rows = ranking.standings(matches, Rulebook { tiebreakers: [:single(rule)] })
-  expect caption(rows[0], rows) == "A are 1st with 3 points. On overall {reason}."
+  expect caption(rows[0], rows, qualify: none) == "A are 1st with 3 points. On overall {reason}."
 }
 
 test "a caption says that a mini-table doesn't count only if the tie reached it" {
@@ -80,8 +80,8 @@ test "a caption says that a mini-table doesn't count only if the tie reached it"
 
   matches = [played("A", 2, 0, "B"), played("C", 1, 0, "B"), unplayed("A", "C")]
   rows = ranking.standings(matches, book)
-  expect caption(rows[0], rows).cut_text(". ").1 == reasons
-  expect caption(rows[2], rows) == "B are 3rd with 0 points."
+  expect caption(rows[0], rows, qualify: none).cut_text(". ").1 == reasons
+  expect caption(rows[2], rows, qualify: none) == "B are 3rd with 0 points."
 }
 
 test "a long list of teams is counted" {
@@ -96,7 +96,7 @@ test "a caption accounts once for each rival on the same points" (seed: u64, boo
   rows = ranking.standings(matches, book)
   for row in rows {
     for rival in rows.filter(other => other != row) {
-      expect caption(row, rows).count(rival.totals.team)
+      expect caption(row, rows, qualify: none).count(rival.totals.team)
         == Int(rival.totals.points() == row.totals.points())
     }
   }
@@ -107,10 +107,11 @@ fn check_against_model(matches: [Match], book: Rulebook) -> List<Text> {
   rows = ranking.standings(matches, book)
   expect rows.map(row => (row.place, row.totals.team)) == model.places(matches, book)
   for row in rows {
-    expect caption(row, rows).cut('.').1 == model.reasons(row.totals.team, matches, book)
+    expect caption(row, rows, qualify: none).cut('.').1
+      == model.reasons(row.totals.team, matches, book)
   }
 
-  rows.map(row => caption(row, rows))
+  rows.map(row => caption(row, rows, qualify: none))
 }
 
 test "places and their reasons match the model, under any regulations" {

@@ -64,8 +64,8 @@ fn deduction_notes(rows: [Row]) -> Text {
     .join("")
 }
 
-pub fn caption_lines(rows: [Row]) -> Text {
-  rows.map(row => "{captions.caption(row, rows)}\n").join("")
+pub fn caption_lines(rows: [Row], qualify: Qualify?) -> Text {
+  rows.map(row => "{captions.caption(row, rows, qualify)}\n").join("")
 }
 
 // A line for each score, and then what's wrong on each one that the old display gets wrong.

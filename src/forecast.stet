@@ -3,7 +3,7 @@ import ./captions
 import ./comparison { Placing, Verdict }
 import ./live { LiveMatch }
 import ./ranking { Row }
-import ./rulebook { Rulebook }
+import ./rulebook { Qualify, Rulebook }
 import ./season { Goals, Score }
 
 pub data Outcome {
@@ -39,7 +39,13 @@ pub spec fn was_judged(outcome: Outcome, game: LiveMatch, book: Rulebook) -> Boo
 }
 
 // Tries the score `now`, and every score with up to `more` further goals for each team.
-pub fn outcomes(game: LiveMatch, book: Rulebook, now: Score, more: MoreGoals) -> List<Outcome> {
+pub fn outcomes(
+  game: LiveMatch,
+  book: Rulebook,
+  qualify: Qualify?,
+  now: Score,
+  more: MoreGoals,
+) -> List<Outcome> {
   // Each score in the range is tried once, and no other is.
   claim if succeeds {
     every score: Score {
@@ -79,14 +85,14 @@ pub fn outcomes(game: LiveMatch, book: Rulebook, now: Score, more: MoreGoals) ->
       invariant every each in found { was_judged(each, game, book) }
       invariant outcome.calls.size == (home - now.home) * (more + 1) + away - now.away
 
-      found.push(outcome(game, book, Score { home, away }))
+      found.push(outcome(game, book, qualify, Score { home, away }))
     }
   }
 
   found
 }
 
-fn outcome(game: LiveMatch, book: Rulebook, score: Score) -> Outcome {
+fn outcome(game: LiveMatch, book: Rulebook, qualify: Qualify?, score: Score) -> Outcome {
   claim if succeeds { result.score == score and was_judged(result, game, book) }
 
   teams = comparison.placings(game.season_at(score), book)
@@ -97,7 +103,7 @@ fn outcome(game: LiveMatch, book: Rulebook, score: Score) -> Outcome {
     away_position: position_of(game.away, rows),
     verdict: comparison.verdict(teams),
     corrections: teams.filter(team => team.is_wrong()).map(team => {
-      Correction { old_place: team.old_place, caption: captions.caption(team.row, rows) }
+      Correction { old_place: team.old_place, caption: captions.caption(team.row, rows, qualify) }
     }),
   }
 }

@@ -5,7 +5,8 @@ fn last_match() -> LiveMatch {
 }
 
 test "only the scores that close a circle catch the old display out" {
-  found = outcomes(last_match(), usual_rules, Score { home: 1, away: 0 }, more: 1)
+  found =
+    outcomes(last_match(), usual_rules, qualify: none, now: Score { home: 1, away: 0 }, more: 1)
   expect found.map(each => ("{each.score}", each.home_position, each.verdict)) == [
     ("1-0", "joint 1st", :splits_level_teams),
     ("1-1", "3rd", :right),
@@ -17,14 +18,14 @@ test "only the scores that close a circle catch the old display out" {
 
 test "the range may reach the highest score, but not pass it" {
   now = Score { home: 0, away: season.max_goals - 1 }
-  expect outcomes(last_match(), usual_rules, now, more: 1).size == 4
-  expect outcomes(last_match(), usual_rules, now, more: 2) fails TooManyGoals {}
+  expect outcomes(last_match(), usual_rules, qualify: none, now: now, more: 1).size == 4
+  expect outcomes(last_match(), usual_rules, qualify: none, now: now, more: 2) fails TooManyGoals {}
 }
 
 test "a level team has the shared place, whether it's at home or away" {
   (home, away) = each(("A", "B"), ("B", "A"))
   game = LiveMatch.find([unplayed(home, away)], home, away)
-  found = outcomes(game, usual_rules, Score { home: 0, away: 0 }, more: 1)
+  found = outcomes(game, usual_rules, qualify: none, now: Score { home: 0, away: 0 }, more: 1)
   expect found.map(each => (each.home_position, each.away_position))
     == [("joint 1st", "joint 1st"), ("2nd", "1st"), ("1st", "2nd"), ("joint 1st", "joint 1st")]
 }

@@ -153,11 +153,12 @@ fn run(options: Options) -> Text {
   as_it_stands = live_match.map(game => game.season_at(score)) else matches
   match options.command {
     :table => heading + display.league_table(ranking.standings(as_it_stands, book), rules.qualify)
-    :captions => heading + display.caption_lines(ranking.standings(as_it_stands, book))
+    :captions =>
+      heading + display.caption_lines(ranking.standings(as_it_stands, book), rules.qualify)
     :compare(compare) => {
       game = live_match else fail BadInput { message: "compare needs --home and --away" }
       proof slips.live_score_keeps_teams(game, rules.teams else [])
-      outcomes = forecast.outcomes(game, book, score, compare.more.goals)
+      outcomes = forecast.outcomes(game, book, rules.qualify, score, compare.more.goals)
       heading + display.forecast_report(game, outcomes)
     }
   }

@@ -880,3 +880,64 @@ test "there's no line while nobody goes through, as before the first match" with
     expect run_with("Avon,Brent,,\nBrent,Calder,,", top(2), "table") == printed(expected)
   })
 }
+
+test "each caption says whether its team goes through" with scenarios {
+  expected = """
+    As it stands: Brent 2-1 Calder
+
+    Avon are 1st with 7 points. As it stands, they go through.
+    Brent are 2nd with 6 points. As it stands, they go through.
+    Calder are 3rd with 4 points. As it stands, they miss out.
+    Derwent are 4th with 0 points. As it stands, they miss out.
+    """
+  scenarios.run(main, autostart: false, () => {
+    expect run_with(last_round, top(2), "captions --home Brent --away Calder --score 2-1")
+      == printed(expected)
+  })
+}
+
+test "it says so after all its reasons" with scenarios {
+  expected = """
+    As it stands: Ukraine 0-0 Belgium
+
+    Romania are 1st with 4 points. On goal difference in a mini-table of 4, Romania (+1) are ahead of Slovakia (0) and Ukraine (-2). On goals scored in a mini-table of 4, Romania (4) are ahead of Belgium (2). As it stands, they go through.
+    Belgium are 2nd with 4 points. On goal difference in a mini-table of 4, Belgium (+1) are ahead of Slovakia (0) and Ukraine (-2). On goals scored in a mini-table of 4, Belgium (2) are behind Romania (4). As it stands, they go through.
+    Slovakia are 3rd with 4 points. On goal difference in a mini-table of 4, Slovakia (0) are behind Belgium (+1) and Romania (+1) but ahead of Ukraine (-2). As it stands, they miss out.
+    Ukraine are 4th with 4 points. On goal difference in a mini-table of 4, Ukraine (-2) are behind Belgium (+1), Romania (+1) and Slovakia (0). As it stands, they miss out.
+    """
+  scenarios.run(main, autostart: false, () => {
+    expect run_group_e("captions --score 0-0") == printed(expected)
+  })
+}
+
+test "compare's corrections say so too" with scenarios {
+  expected = """
+    As it stands: Ukraine 1-1 Belgium
+
+    Score  Ukraine  Belgium  Old display
+    1-1    4th      2nd      WRONG: out of order
+
+    The old display would be wrong on 1 of 1 scoreline.
+
+    Ukraine 1-1 Belgium
+      Shown 2nd, but Romania are 1st with 4 points. On goal difference in a mini-table of 4, Romania (+1) are ahead of Slovakia (0) and Ukraine (-2). On goals scored in a mini-table of 4, Romania (4) are ahead of Belgium (3). As it stands, they go through.
+      Shown 1st, but Belgium are 2nd with 4 points. On goal difference in a mini-table of 4, Belgium (+1) are ahead of Slovakia (0) and Ukraine (-2). On goals scored in a mini-table of 4, Belgium (3) are behind Romania (4). As it stands, they go through.
+      Shown 4th, but Slovakia are 3rd with 4 points. On goal difference in a mini-table of 4, Slovakia (0) are behind Belgium (+1) and Romania (+1) but ahead of Ukraine (-2). As it stands, they miss out.
+      Shown 3rd, but Ukraine are 4th with 4 points. On goal difference in a mini-table of 4, Ukraine (-2) are behind Belgium (+1), Romania (+1) and Slovakia (0). As it stands, they miss out.
+    """
+  scenarios.run(main, autostart: false, () => {
+    expect run_group_e("compare --score 1-1 --more 0") == printed(expected)
+  })
+}
+
+test "a caption doesn't send one level team through and put another out" with scenarios {
+  expected = """
+    Avon are 1st with 3 points. As it stands, they go through.
+    Brent are joint 2nd with 1 point. No rule separates them from Calder. As it stands, their qualification is undecided.
+    Calder are joint 2nd with 1 point. No rule separates them from Brent. As it stands, their qualification is undecided.
+    Derwent are 4th with 0 points. As it stands, they miss out.
+    """
+  scenarios.run(main, autostart: false, () => {
+    expect run_with(level_for_second, top(2), "captions") == printed(expected)
+  })
+}
