@@ -941,3 +941,72 @@ test "a caption doesn't send one level team through and put another out" with sc
     expect run_with(level_for_second, top(2), "captions") == printed(expected)
   })
 }
+
+// How many of a generated league's five teams may go through.
+type FewPlaces = Int where 1 <= it <= 4
+
+// What a command prints with that many teams going through, and what it prints without the key.
+fn MatchDay.with_and_without(self, command: Str, qualify: Int) -> (List<Text>, List<Text>) {
+  result = @run(command, "\"qualify\": {qualify}, ")
+  expect result.exit_code == 0 and result.stderr == ""
+  (result.stdout.lines().map(line => "{line}"), @run(command).stdout.lines().map(line => "{line}"))
+}
+
+test "qualify adds the model's line to the table and its sentences to the captions, and no more" (
+  seed: u64,
+  qualify: FewPlaces,
+) with scenarios {
+  day = match_day(seed)
+  matches = day.ending(0, 0)
+  endings = model.places(matches, day.book)
+    .map(((_, team)) => model.prospects(team, qualify, matches, day.book))
+  through = endings.count(ending => ending.contains("go through"))
+  level = endings.count(ending => ending.contains("undecided"))
+  scenarios.run(main, autostart: false, () => {
+    (captions, plain_captions) = day.with_and_without("captions", qualify)
+    expect captions
+      == plain_captions[..2] + List.filled_by(5, at => "{plain_captions[2 + at]} {endings[at]}")
+
+    // The scoreline and a blank line come before the headings, and any notes after the five rows.
+    (grid, plain) = day.with_and_without("table", qualify)
+    var expected = copy plain
+    if level > 0 {
+      if expected.size == 8 { expected.push("") }
+      expected.insert(
+        9,
+        "Undecided: {level} teams are level for {(qualify - through).with_noun("place")}",
+      )
+    }
+
+    if through > 0 {
+      expected.insert(3 + through, "-".repeat(plain[2].char_count()))
+    }
+
+    expect grid == expected
+  })
+}
+
+test "it adds the sentence for each correction's own scoreline to compare, and no more" (
+  seed: u64,
+  qualify: FewPlaces,
+) with scenarios {
+  day = match_day(seed)
+  scenarios.run(main, autostart: false, () => {
+    (report, plain) = day.with_and_without("compare --more 1", qualify)
+    var expected = List<Text>(), matches = List<Match>()
+    for line in plain {
+      words = line.words().list()
+      if words is [_, middle, _] and Score.read(middle) is some(score) {
+        matches = day.ending(score.home, score.away)
+      }
+
+      expected.push(match words {
+        ["Shown", _, "but", team, ..] =>
+          "{line} {model.prospects(team, qualify, matches, day.book)}"
+        else => line
+      })
+    }
+
+    expect report == expected
+  })
+}

@@ -220,3 +220,19 @@ pub fn most_repeats(matches: [Match]) -> Int {
   fixtures = matches.map(game => (game.home, game.away))
   fixtures.map(fixture => fixtures.count(other => other == fixture)).max() else 0
 }
+
+// The sentence that ends a team's caption. It's one of the two definite ones only if it would be
+// the same whichever of the level teams were listed first.
+pub fn prospects(team: Str, qualify: Int, matches: [Match], book: Rulebook) -> Text {
+  standing = places(matches, book)
+  first = standing
+    .sorted_by(((place, name)) => (place, name != team))
+    .first_items(qualify)
+    .any(((_, name)) => name == team)
+  last = standing
+    .sorted_by(((place, name)) => (place, name == team))
+    .first_items(qualify)
+    .any(((_, name)) => name == team)
+  if first != last { return "As it stands, their qualification is undecided." }
+  if first { "As it stands, they go through." } else { "As it stands, they miss out." }
+}
