@@ -3,6 +3,7 @@ import cli
 import glue
 import io
 import system
+import ./captions
 import ./deductions
 import ./display
 import ./forecast { MoreGoals }
@@ -141,6 +142,15 @@ fn run(options: Options) -> Text {
 
   // No table has to choose between two deductions for one team.
   claim before ranking.standings(_, given) { deductions.names_no_team_twice(given) }
+
+  // Every command goes by the supplied `qualify`.
+  claim before display.league_table(_, given) {
+    any read_rules(_) returned supplied { given == supplied.qualify }
+  }
+
+  claim before captions.caption(_, _, given) {
+    any read_rules(_) returned supplied { given == supplied.qualify }
+  }
 
   schedule = read_matches(options.matches)
   rules = read_rules(options.rules)

@@ -12,6 +12,8 @@ pub NobodyMissesOut is Shown {
 }
 
 pub fn check(qualify: Qualify, matches: [Match]) {
+  claim succeeds == (qualify < season.teams(matches).size)
+
   teams = season.teams(matches).size
   if qualify >= teams { fail NobodyMissesOut { teams } }
 }
@@ -33,4 +35,88 @@ pub fn fate(row: Row, rows: [Row], qualify: Qualify) -> Fate {
 
   if row.place <= teams_through(rows, qualify) { return :goes_through }
   if row.place <= qualify { :undecided } else { :misses_out }
+}
+
+// A team goes through just when there's room for it and for all that are level with it or above it.
+// It misses out just when better teams take all the room.
+pub proof fn fate_goes_by_place(rows: [Row], qualify: Qualify, at: Int) {
+  require ranking.is_numbered_from(1, rows), qualify < rows.size, 0 <= at < rows.size
+
+  spec row = rows[at]
+  claim (fate(row, rows, qualify) is :goes_through)
+    == (rows.count(other => other.place <= row.place) <= qualify)
+  claim (fate(row, rows, qualify) is :misses_out)
+    == (rows.count(other => other.place < row.place) >= qualify)
+
+  ranking.place_counts_better_teams(rows, at)
+  ranking.place_counts_better_teams(rows, qualify)
+  line_agrees_with_fates(rows, qualify)
+  if row.place >= rows[qualify].place {
+    prove every i in 0..=qualify { rows[i].place <= rows[qualify].place } by {
+      ranking.rows_run_from_top_to_bottom(rows, i, qualify)
+    }
+
+    prove rows[..qualify + 1].count(other => other.place <= row.place) == qualify + 1
+    prove rows == rows[..qualify + 1] + rows[qualify + 1..]
+  }
+}
+
+// The teams above the table's line are the ones whose fate is to go through.
+pub proof fn line_agrees_with_fates(rows: [Row], qualify: Qualify) {
+  require ranking.is_numbered_from(1, rows), qualify < rows.size
+  claim every at, row in rows {
+    (fate(row, rows, qualify) is :goes_through) == (at < teams_through(rows, qualify))
+  }
+
+  prove every at in 0..rows.size {
+    1 <= rows[at].place <= at + 1 and rows[rows[at].place - 1].place == rows[at].place
+  } by {
+    place_begins_at_its_row(rows, at)
+  }
+
+  prove every at in teams_through(rows, qualify)..rows.size {
+    rows[at].place >= rows[qualify].place
+  } by {
+    ranking.rows_run_from_top_to_bottom(rows, teams_through(rows, qualify), at)
+  }
+}
+
+// Unless that would part level teams, exactly the top `qualify` go through, and the rest miss out.
+pub proof fn top_teams_go_through(rows: [Row], qualify: Qualify) {
+  require ranking.is_numbered_from(1, rows), qualify < rows.size
+  require rows[qualify - 1].place != rows[qualify].place
+  claim teams_through(rows, qualify) == qualify
+  claim every at, row in rows {
+    fate(row, rows, qualify) == if at < qualify { Fate.goes_through } else { :misses_out }
+  }
+
+  line_agrees_with_fates(rows, qualify)
+}
+
+// Nobody is promised a place that isn't there, or does worse than a team that hasn't beaten it.
+pub proof fn nobody_is_wronged(rows: [Row], qualify: Qualify) {
+  require ranking.is_numbered_from(1, rows), qualify < rows.size
+  claim rows.count(row => fate(row, rows, qualify) is :goes_through) <= qualify
+  claim every upper in rows {
+    every lower in rows {
+      if upper.place <= lower.place {
+        (fate(upper, rows, qualify) is :goes_through
+            or fate(lower, rows, qualify) is not :goes_through)
+          and (fate(lower, rows, qualify) is :misses_out
+            or fate(upper, rows, qualify) is not :misses_out)
+      }
+    }
+  }
+
+  ranking.place_counts_better_teams(rows, qualify)
+  place_begins_at_its_row(rows, qualify)
+}
+
+// The first team that's 4th is in the fourth row.
+proof fn place_begins_at_its_row(rows: [Row], at: Int) {
+  require ranking.is_numbered_from(1, rows), 0 <= at < rows.size
+  claim 1 <= rows[at].place <= at + 1 and rows[rows[at].place - 1].place == rows[at].place
+  decreases at
+
+  if at > 0 { place_begins_at_its_row(rows, at - 1) }
 }
