@@ -48,16 +48,12 @@ pub proof fn fate_goes_by_place(rows: [Row], qualify: Qualify, at: Int) {
   claim (fate(row, rows, qualify) is :misses_out)
     == (rows.count(other => other.place < row.place) >= qualify)
 
-  ranking.place_counts_better_teams(rows, at)
   ranking.place_counts_better_teams(rows, qualify)
   line_agrees_with_fates(rows, qualify)
   if row.place >= rows[qualify].place {
-    prove every i in 0..=qualify { rows[i].place <= rows[qualify].place } by {
-      ranking.rows_run_from_top_to_bottom(rows, i, qualify)
-    }
+    prove every i in 0..=qualify { rows[i].place <= rows[qualify].place }
 
     prove rows[..qualify + 1].count(other => other.place <= row.place) == qualify + 1
-    prove rows == rows[..qualify + 1] + rows[qualify + 1..]
   }
 }
 
@@ -70,14 +66,6 @@ pub proof fn line_agrees_with_fates(rows: [Row], qualify: Qualify) {
 
   prove every at in 0..rows.size {
     1 <= rows[at].place <= at + 1 and rows[rows[at].place - 1].place == rows[at].place
-  } by {
-    place_begins_at_its_row(rows, at)
-  }
-
-  prove every at in teams_through(rows, qualify)..rows.size {
-    rows[at].place >= rows[qualify].place
-  } by {
-    ranking.rows_run_from_top_to_bottom(rows, teams_through(rows, qualify), at)
   }
 }
 
@@ -89,8 +77,6 @@ pub proof fn top_teams_go_through(rows: [Row], qualify: Qualify) {
   claim every at, row in rows {
     fate(row, rows, qualify) == if at < qualify { Fate.goes_through } else { :misses_out }
   }
-
-  line_agrees_with_fates(rows, qualify)
 }
 
 // Nobody is promised a place that isn't there, or does worse than a team that hasn't beaten it.
