@@ -51,6 +51,18 @@ test "$(grep -c 'a deduction of 9,999. No rule separates' out)" -eq "$teams"
 standings compare
 grep -q 'wrong on 16 of 16 scorelines' out
 
+# All but one go through. They're all level at 1-0, but Team 1 are last if they lose.
+echo "{\"tiebreakers\": [\"head_to_head_points\"], \"qualify\": $((teams - 1))}" > rules.json
+standings table --score 0-1
+tail -n 2 out | head -n 1 | grep -qx -- '--*'
+
+standings captions --score 1-0
+test "$(grep -c 'their qualification is undecided.$' out)" -eq "$teams"
+
+standings compare
+grep -q 'wrong on 16 of 16 scorelines' out
+grep -q 'they go through.$' out
+
 # The most scorelines that may be asked for, on a season of a real size.
 league 20
 standings compare --more 20
