@@ -126,6 +126,31 @@ These [wait for two meetings](example/two_meetings.json) before a mini-table cou
       "min_meetings": 2
     }
 
+### Showing who goes through
+
+**`qualify`** is the number of teams that go through from the top of the table. It's a whole number
+of at least 1, and less than the number of teams. With `"qualify": 2` added to the example's rules,
+`table` draws a line under them:
+
+    $ tmp/main table $files --home Calder --away Avon --score 3-0
+    As it stands: Calder 3-0 Avon
+
+    Pos  Team     P  W  D  L  GF  GA  GD  Pts
+      1  Calder   3  2  0  1   4   2  +2    6
+      2  Brent    3  2  0  1   5   3  +2    6
+    -----------------------------------------
+      3  Avon     3  2  0  1   3   3   0    6
+      4  Derwent  3  0  0  3   1   5  -4    0
+
+Each caption then ends with `As it stands, they go through.` or `As it stands, they miss out.` So do
+the corrections in `compare`, each for its own scoreline. The old display knows nothing of the key,
+and it changes no place, figure or verdict.
+
+*The line never parts level teams,* since they're only listed by name. If there's room for some of
+them but not all, it follows the teams above them, and is left out if there are none. Their captions
+end with `As it stands, their qualification is undecided.` The table gets a note, before any on
+deductions, such as `Undecided: 2 teams are level for 1 place`.
+
 ### Catching slips
 
 The rules may also say what the matches should look like. Every command then refuses a file that
@@ -178,6 +203,16 @@ The checks for slips, in every command and on every scoreline:
 - Each check refuses a file just when it breaks that key's rule.
 - The names in `deductions` are refused just when one is in no match, or a team is given twice.
 
+Who goes through:
+- A team goes through just when at most `qualify` teams, itself included, have its place or a better
+  one. It misses out just when at least that many have a better one. So unless level teams would be
+  parted, the top `qualify` go through and the rest miss out.
+- No more than `qualify` teams go through, level teams fare alike, and none fares worse than a team
+  below it.
+- The rows that the line is to follow are just those whose captions are to say that they go through.
+  Every table and caption is given the supplied `qualify`.
+- A `qualify` of at least 1 passes its check just when it's less than the number of teams.
+
 The command doesn't exit with 0 after the older module has failed, or listed the wrong teams.
 
 The proofs start from the matches and rules as they were read, and stop before anything is put into
@@ -197,6 +232,8 @@ The older module lists each team in the matches exactly once. If it doesn't, no 
   team's, and passing the matches and the options to each command.
 - **The checks for slips:** which line and which names a refusal gives, and that files that pass get
   the same output as they would without the keys.
+- **`qualify`:** drawing the line, the note on undecided teams, each caption's last sentence, and
+  that the rest of the output is the same as without the key.
 - **The rules' names:** which figure each stands for, whether it's head-to-head, which rules an
   entry of `tiebreakers` holds, and reading a figure from the totals.
 - **The output:** the captions, including when they say that a mini-table doesn't count yet, the
