@@ -171,19 +171,23 @@ stays within the limit still counts, so it helps to list the matches that are st
 
 ### Proved
 
-The table, given the older module's totals:
-- It has the totals that the older module gave for these matches and the supplied rules, less
-  deductions, and every team is in it exactly once.
-- Each team gets the place that this splitting gives it, under any of the four options. A mini-table
-  counts exactly the matches among the teams that are tied when its rule or block is reached, and
-  each adds the right points, goals and wins.
-- Rules with none of the four options give the places that they gave before there were any.
+The proofs cover what's worked out, and take the older module's answers as given. Reading the files,
+handing the matches and the live score to each command, and printing the answer are only tested. So
+is the fact that good input always gets an answer.
+
+The table:
+- Every team is in it exactly once. Its totals are the ones that the older module gave for these
+  matches and the supplied rules, less deductions.
+- Ties are broken as described above, including with blocks, `start_again`, `min_meetings` and
+  `deductions`. Rules with none of those give the same places as before they were added.
+- A mini-table counts exactly the matches among the teams that are tied when its rule or block is
+  reached, and each match adds the right points, goals and wins.
 - Until two teams have met `min_meetings` times, one is above the other only if it has more points,
   or is better by one of the supplied overall rules.
 - A team loses exactly its own deduction, and no figure but its overall points changes.
 - Given the same totals, neither their order nor that of the matches changes a team's place.
-- If no rule splits a tie, its teams share a place, and no rule that's applied to the teams that
-  share one separates them. Without `start_again` or `min_meetings`, every rule is applied.
+- Teams share a place just when no rule that's applied to them separates them. Every rule is
+  applied, unless `start_again` or `min_meetings` skips it.
 - A team with more points after deductions always has a better place.
 - The rows run from top to bottom, and the places as in 1, 2, 2, 4.
 
@@ -197,27 +201,24 @@ The live match and `compare`:
   are level. It's "out of order" exactly when the old display has a team above one with a better
   place. It gets as many corrections as there are misplaced teams, with their old places.
 
-The checks for slips, in every command and on every scoreline:
-- When the teams are listed, any table has exactly those teams, once each.
+The checks on the files:
+- When the teams are listed, every table in every command has exactly those teams, once each.
 - When there's a fixture limit, no table counts a fixture more often, the live match included.
-- Each check refuses a file just when it breaks that key's rule.
-- The names in `deductions` are refused just when one is in no match, or a team is given twice.
+- No table is drawn up with two deductions for one team.
+- The checks of `teams`, `fixture_limit` and the names in `deductions` fail just when that key's rule
+  is broken, and so does the check that `qualify` is less than the number of teams. That every
+  command then refuses a deduction for an unknown team, or too large a `qualify`, is only tested.
 
 Who goes through:
-- A team goes through just when at most `qualify` teams, itself included, have its place or a better
-  one. It misses out just when at least that many have a better one. So unless level teams would be
-  parted, the top `qualify` go through and the rest miss out.
+- The top `qualify` teams go through and the rest miss out, except that level teams are undecided
+  when there's room for some of them but not all.
 - No more than `qualify` teams go through, level teams fare alike, and none fares worse than a team
   below it.
-- The rows that the line is to follow are just those whose captions are to say that they go through.
-  Every table and caption is given the supplied `qualify`.
-- A `qualify` of at least 1 passes its check just when it's less than the number of teams.
+- The position worked out for the line has just the teams that go through above it, and every table
+  and caption is given the supplied `qualify`. That the printed line and the printed captions follow
+  this, and so agree, is only tested.
 
 The command doesn't exit with 0 after the older module has failed, or listed the wrong teams.
-
-The proofs start from the matches and rules as they were read, and stop before anything is put into
-words. They take the Python's answers as given. They say what a table is if there is one, and that
-good input gets one is only tested.
 
 ### Checked on every call
 
