@@ -1,3 +1,5 @@
+import random
+
 const header = "home,away,home_goals,away_goals\n"
 
 test "results and matches still to come are read" {
@@ -119,6 +121,68 @@ test "so does the full-width form of every key" {
   }
 }
 
+fn chars_with(property: Str) -> List<Char> {
+  ends = unicode.property_ranges(property) else panic("Unicode has this property")
+  var chars = List<Char>()
+  for range in ends.chunks(2) {
+    for code in range[0]..=range[1] {
+      chars.push(Char.of(u32(code)) else panic("it's a character"))
+    }
+  }
+
+  chars
+}
+
+fn quotes() -> List<Char> {
+  chars_with("Quotation_Mark") + "ʼʻ′´`\u{2b9}\u{2ba}\u{2033}\u{5f3}\u{5f4}".char_list()
+}
+
+fn dashes() -> List<Char> { chars_with("Dash_Punctuation") + ['\u{2212}'] }
+
+test "every quote is one mark and every dash another, and no other character is either" {
+  (typed, marks) = each(("'", quotes()), ("-", dashes()))
+  key = team_key("A{typed}z")
+  var misread = ""
+  for code in 0..0x2_0000 {
+    c = Char.of(u32(code)) else continue
+
+    // Some characters are just another form of a mark, such as a raised minus sign.
+    is_mark = marks.has(c) or unicode.nfkc("{c}").chars.all(plain => marks.has(plain))
+    if (team_key("A{c}z") == key) != is_mark { misread.push_char(c) }
+  }
+
+  expect misread == ""
+}
+
+// "Saint-Ouen 'B'", with any dash, and each quote as up to three marks among hidden characters.
+fn restyled_name(edit rng: random.Rng) -> Text {
+  var name = ""
+  for c in "Saint-Ouen 'B'".chars {
+    match c {
+      '-' => name.push_char(rng.choice(dashes()) else panic("there are dashes"))
+      '\'' => for _ in 0..=rng.below(3) {
+        name.push_char(rng.choice(quotes()) else panic("there are quotes"))
+        if rng.below(4) == 0 { name.add("\u{200b}") }
+      }
+      else => name.push_char(c)
+    }
+  }
+
+  name
+}
+
+test "no mix of quotes and dashes makes a second team" (seed: u64) {
+  var rng = random.new(seed)
+  first = restyled_name(edit rng)
+  second = restyled_name(edit rng)
+  text = "{header}{first},Brent,1,0\nBrent,{second},,"
+  if first == second {
+    expect teams(parse(text).matches).keys() == [first, "Brent"]
+  } else {
+    expect parse(text) fails BadLine { line: 3, mistake: :two_spellings(_, _) }
+  }
+}
+
 test "teams whose names are merely alike stay apart" {
   (first, second) = each(
     ("KäPa", "KaPa"),
@@ -127,6 +191,9 @@ test "teams whose names are merely alike stay apart" {
     ("Άρης", "Έρης"),
     ("Avon A", "Avon A'"),
     ("Avon 1-1", "Avon 11"),
+    ("Avon 1-1", "Avon 1--1"),
+    ("Avon 'B'", "Avon 'B"),
+    ("Avon 'B", "Avon ' 'B"),
   )
   expect teams(parse("{header}{first},{second},1,0").matches).keys() == [first, second]
 }
