@@ -25,14 +25,16 @@ crew wants, or should the rules be able to give a last resort, such as the resul
 10. `teams` and `fixture_limit` only ever refuse. Files that pass them get exactly the answer that
     they'd get without them.
 11. Rules with no block, `start_again`, `min_meetings` or `deductions` get exactly the answers that
-    they got before there were such options.
+    they got before there were such options, except in how quotes and dashes are compared.
 12. No mini-table decides a place before its teams have met as often as the rules ask.
 13. A deduction changes no figure but that team's overall points.
-14. Rules without `qualify` get exactly the answers that they got before there was such a key.
+14. Rules without `qualify` get exactly the answers that they got before there was such a key,
+    except in how quotes and dashes are compared.
 15. `qualify` never changes a place, a figure or a verdict.
 16. The table and the captions agree on who goes through.
 17. Level teams are all told the same about going through, and no more than `qualify` teams are told
     that they do.
+18. No table has two teams whose names differ only in the style of their quotes or dashes.
 
 ## Other rules
 - Without `min_meetings`, a mini-table counts even if its teams haven't all met. So mid-season a
@@ -65,7 +67,8 @@ crew wants, or should the rules be able to give a last resort, such as the resul
 - Extra spaces in a name in the file are dropped. Two names that differ only in case, typography or
   hidden characters are refused, as are a team that plays itself, half a score and a file with no
   matches.
-- Typography is the style of an apostrophe, a quote or a dash, and forms such as full-width letters.
+- Typography is the style of a quote or a dash, as in README.md, and forms such as full-width letters.
+  Quotes are in a row if only hidden characters stand between them, but not if a space does.
 - Case includes Turkish and Greek capitals, so the dot on an i and the accents on Greek letters
   don't tell two teams apart. Any other accent does.
 - A quoted cell may hold a line break. But a row that has one is refused if its cells also hold a

@@ -64,6 +64,16 @@ in progress at another ground, put in its current score. Spell each team the sam
 For `compare`, list the matches in the order that the old display has them, since its mistakes
 depend on that.
 
+Two names in the matches that differ only in the style of their quotes or dashes are refused, and
+either style finds the team in `--home`, `--away`, `teams` and `deductions`.
+- All apostrophes and quotes are the same mark, single or double, and several in a row count as one.
+  They're Unicode's quotation marks, the accents `` ` `` and ´, the primes ′ and ″, the modifier
+  letters U+02B9 to U+02BC, and Hebrew's geresh and gershayim (U+05F3 and U+05F4).
+- All of Unicode's dash punctuation, and the minus sign, count as a hyphen. Two in a row are two.
+
+*Other lookalikes, or a mark that's left out, still make a different name,* as Avon B is from
+Avon 'B'. Listing the [`teams`](#catching-slips) catches those.
+
 **The rules** are [JSON](example/rules.json): the points for a `win` and a `draw` (3 and 1 by
 default), and the `tiebreakers` in order.
 

@@ -1015,7 +1015,7 @@ const two_tiebreakers = `"tiebreakers": ["head_to_head_points", "goal_difference
 
 test "another style of quote doesn't make a second team" with scenarios {
   name = each("Avon ‚B‘", `Avon "B"`)
-  matches = "Avon 'B',Calder,1,0\nBrent,Calder,3,0\nCalder,{name},0,1"
+  matches = "Avon 'B',Calder,1,0\nBrent,Calder,3,0\nCalder,{samples.quoted_cell(name)},0,1"
   scenarios.run(main, autostart: false, () => {
     expect run_with(matches, top(1), "table") == refused(
       "matches.csv: line 4: \"{name}\" differs from the earlier \"Avon 'B'\" "

@@ -9,6 +9,9 @@ pub fn played(home: Str, home_goals: Goals, away_goals: Goals, away: Str) -> Mat
 
 pub fn unplayed(home: Str, away: Str) -> Match { Match { home, away, score: none } }
 
+// CSV takes a " only in a quoted cell, and doubled.
+pub fn quoted_cell(name: Str) -> Text { `"` + name.replace(`"`, `""`) + `"` }
+
 // Each team has won once and lost once. Their goal differences are A -3, B +1 and C +2.
 pub fn circle() -> List<Match> {
   [played("A", 1, 0, "B"), played("B", 2, 0, "C"), played("C", 4, 0, "A")]

@@ -98,13 +98,17 @@ fn without_case(name: Str) -> Text {
   folded
 }
 
-// The character on a keyboard that a phone or a word processor would have replaced with this one.
-fn as_typed(c: Char) -> Char {
+// Any apostrophe or quote, single or double, becomes ', and any dash becomes a hyphen.
+fn without_style(c: Char) -> Char {
   match c {
-    '‘' | '’' | 'ʼ' | 'ʻ' | '′' | '`' => '\''
-    '“' | '”' | '„' | '«' | '»' => '"'
-    '‐' | '‒' | '–' | '—' | '−' => '-'
-    else => c
+    // Unicode's quotation marks, apart from those that NFKC makes into these.
+    '"' | '«' | '»' | '\u{2018}'..='\u{201f}' | '\u{2039}' | '\u{203a}' | '\u{2e42}' => '\''
+    '\u{300c}'..='\u{300f}' | '\u{301d}'..='\u{301f}' => '\''
+
+    // What stands in for them: a grave accent, a prime, modifier letters and Hebrew's marks.
+    '`' | '′' | '\u{2b9}'..='\u{2bc}' | '\u{5f3}' | '\u{5f4}' => '\''
+    '−' => '-'
+    else => if unicode.category(c) is :dash_punctuation { '-' } else { c }
   }
 }
 
@@ -114,7 +118,10 @@ pub fn team_key(name: Str) -> Text {
   // NFKC undoes full-width forms and ligatures, but it would make ´ into a space and an accent.
   var visible = ""
   for c in unicode.nfkc(name.replace("´", "'")).chars {
-    if not unicode.is_default_ignorable(c) { visible.push_char(as_typed(c)) }
+    if unicode.is_default_ignorable(c) { continue }
+    plain = without_style(c)
+    repeats_quote = plain == '\'' and visible.ends_with("'")
+    if not repeats_quote { visible.push_char(plain) }
   }
 
   without_case(unicode.words(visible).join(" "))

@@ -1,4 +1,5 @@
 import random
+import ./samples { quoted_cell }
 
 const header = "home,away,home_goals,away_goals\n"
 
@@ -174,8 +175,8 @@ fn restyled_name(edit rng: random.Rng) -> Text {
 test "no mix of quotes and dashes makes a second team" (seed: u64) {
   var rng = random.new(seed)
   first = restyled_name(edit rng)
-  second = restyled_name(edit rng)
-  text = "{header}{first},Brent,1,0\nBrent,{second},,"
+  second = if rng.below(8) == 0 { first } else { restyled_name(edit rng) }
+  text = "{header}{quoted_cell(first)},Brent,1,0\nBrent,{quoted_cell(second)},,"
   if first == second {
     expect teams(parse(text).matches).keys() == [first, "Brent"]
   } else {
