@@ -614,6 +614,71 @@ test "a mini-table waits for its meetings, the live one included, in each tie af
   })
 }
 
+test "a mini-table that was passed over is tried again on the teams left tied" with scenarios {
+  matches = """
+    A,B,1,0
+    B,D,1,0
+    D,A,1,0
+    D,E,1,0
+    C,E,5,0
+    """
+  expected = """
+    D are 1st with 6 points. As it stands, they go through.
+    C are 2nd with 3 points. A mini-table of 3 doesn't count yet. On overall goal difference, C (+5) are ahead of A (0) and B (0). As it stands, they go through.
+    A are 3rd with 3 points. A mini-table of 3 doesn't count yet. On overall goal difference, A (0) are behind C (+5). On points in a mini-table of 2, A (3) are ahead of B (0). As it stands, they go through.
+    B are 4th with 3 points. A mini-table of 3 doesn't count yet. On overall goal difference, B (0) are behind C (+5). On points in a mini-table of 2, B (0) are behind A (3). As it stands, they miss out.
+    E are 5th with 0 points. As it stands, they miss out.
+    """
+  keys = top(3) + `, "min_meetings": 1, "start_again": "after_head_to_head"`
+  scenarios.run(main, autostart: false, () => {
+    expect run_with(matches, keys, "captions") == printed(expected)
+  })
+}
+
+test "it's passed over again if they haven't met either" with scenarios {
+  matches = """
+    Avon,Derwent,2,1
+    Brent,Derwent,1,0
+    Calder,Derwent,5,0
+    Avon,Brent,,
+    """
+  expected = """
+    Calder are 1st with 3 points. A mini-table of 3 doesn't count yet. On overall goal difference, Calder (+5) are ahead of Avon (+1) and Brent (+1).
+    Avon are 2nd with 3 points. A mini-table of 3 doesn't count yet. On overall goal difference, Avon (+1) are behind Calder (+5). A mini-table of 2 doesn't count yet. On overall goals scored, Avon (2) are ahead of Brent (1).
+    Brent are 3rd with 3 points. A mini-table of 3 doesn't count yet. On overall goal difference, Brent (+1) are behind Calder (+5). A mini-table of 2 doesn't count yet. On overall goals scored, Brent (1) are behind Avon (2).
+    Derwent are 4th with 0 points.
+    """
+  keys = uefa + `, "min_meetings": 1`
+  scenarios.run(main, autostart: false, () => {
+    expect run_with(matches, keys, "captions") == printed(expected)
+  })
+}
+
+test "teams don't go back to a mini-table that did count" with scenarios {
+  matches = """
+    Avon,Brent,1,0
+    Brent,Calder,1,0
+    Calder,Avon,,
+    Avon,Derwent,1,0
+    Brent,Derwent,2,1
+    Calder,Derwent,3,0
+    """
+  expected = """
+    As it stands: Calder 1-0 Avon
+
+    Pos  Team     P  W  D  L  GF  GA  GD  Pts
+      1  Calder   3  2  0  1   4   1  +3    6
+      2  Brent    3  2  0  1   3   2  +1    6
+      3  Avon     3  2  0  1   2   1  +1    6
+      4  Derwent  3  0  0  3   1   6  -5    0
+    """
+  keys = uefa + `, "min_meetings": 1`
+  scenarios.run(main, autostart: false, () => {
+    expect run_with(matches, keys, "table --home Calder --away Avon --score 1-0")
+      == printed(expected)
+  })
+}
+
 test "min_meetings is a whole number of at least 1" with scenarios {
   value = each("0", "-1", "1.5", `"2"`, "true", "null")
   expect_refusal("\"tiebreakers\": [], \"min_meetings\": {value}", naming: "min_meetings")
