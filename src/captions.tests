@@ -132,8 +132,5 @@ test "and so they do while teams wait for their return matches" {
   // Only going back can bring a smaller tie to these rules' mini-tables.
   waits_twice = said.count(line => line.count("count yet") >= 2)
   counts_later = said.count(line => line.contains("count yet") and line.contains("in a mini-table"))
-  match book.start_again {
-    :always => { expect waits_twice >= 10 and counts_later >= 10 }
-    :after_head_to_head => { expect waits_twice == 0 and counts_later == 0 }
-  }
+  expect waits_twice >= 10 and counts_later >= 10
 }

@@ -191,6 +191,52 @@ pub proof fn level_teams_are_inseparable(
   )
 }
 
+// The team was in a tie whose teams had all met often enough, and were all equal by this step.
+pub spec fn was_found_equal(
+  team: Totals,
+  tried: Step,
+  tied: [Totals],
+  start: Int,
+  matches: [Match],
+  book: Rulebook,
+) -> Bool {
+  decreases tied.size
+
+  if have_all_met(tied, matches, book) and not separates(tried, tied, matches, book) { return true }
+  step = deciding_step(tied, start, matches, book) else return false
+  next = next_start(tied, start, matches, book)
+  was_found_equal(team, tried, left_with(team, step, tied, matches, book), next, matches, book)
+}
+
+// Teams that have all met often enough are level only if each head-to-head rule and block has found
+// them equal, in a mini-table that counted.
+pub proof fn no_meeting_is_ignored(
+  team: Totals,
+  at: Int,
+  tied: [Totals],
+  start: Int,
+  matches: [Match],
+  book: Rulebook,
+) {
+  require tied.has(team), 0 <= start <= at, step_at(at, book).is_head_to_head()
+  require have_all_met(sharing_place(team, tied, start, matches, book), matches, book)
+  claim was_found_equal(team, step_at(at, book), tied, start, matches, book)
+  decreases tied.size
+
+  step = deciding_step(tied, start, matches, book) else {
+    prove sharing_place(team, tied, start, matches, book) == tied
+    return
+  }
+
+  if have_all_met(tied, matches, book) and not separates(step_at(at, book), tied, matches, book) {
+    return
+  }
+
+  place_is_shared_within_tie(team, step, tied, start, matches, book)
+  next = next_start(tied, start, matches, book)
+  no_meeting_is_ignored(team, at, left_with(team, step, tied, matches, book), next, matches, book)
+}
+
 // No team is listed above one that has a better place.
 pub proof fn rows_run_from_top_to_bottom(rows: [Row], upper: Int, lower: Int) {
   require is_numbered_from(1, rows), 0 <= upper <= lower < rows.size

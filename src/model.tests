@@ -111,8 +111,8 @@ fn follow(team: Str, everyone: [Text], matches: [Match], book: Rulebook) -> (Int
       tied.retain(rival => figure(rival, opponents, rule, matches, book) == ours)
     }
 
+    goes_back = is_mini or book.start_again == :always or has_said_too_early
     if tied.size < size_before { has_said_too_early = false }
-    goes_back = is_mini or book.start_again == :always
     next = if tied.size < size_before and goes_back { 0 } else { next + 1 }
   }
 

@@ -5,7 +5,7 @@ import ./old_display { OldModule, Totals }
 import ./rulebook { Rule, Rulebook, Step }
 import ./season { Match }
 import ./tiebreak {
-  Entry, Split, Tie, deciding_step, figures, is_among, next_start, separates, worth,
+  Entry, Split, Tie, deciding_step, figures, is_among, next_start, separates, step_at, worth,
 }
 
 part guarantees, plain_rules, proofs/ranking

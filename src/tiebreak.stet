@@ -68,6 +68,12 @@ pub spec fn deciding_index(tied: [Totals], start: Int, matches: [Match], book: R
     0 <= start <= at <= book.tiebreakers.size and separates(step_at(at, book), tied, matches, book)
   }
 
+  claim if start >= 0 {
+    every at in start..(result else (book.tiebreakers.size + 1)) {
+      not separates(step_at(at, book), tied, matches, book)
+    }
+  }
+
   decreases book.tiebreakers.size + 1 - start
 
   if not (0 <= start <= book.tiebreakers.size) { return none }
