@@ -29,12 +29,14 @@ crew wants, or should the rules be able to give a last resort, such as the resul
 12. No mini-table decides a place before its teams have met as often as the rules ask.
 13. A deduction changes no figure but that team's overall points.
 14. Rules without `qualify` get exactly the answers that they got before there was such a key,
-    except in how quotes and dashes are compared.
+    except in how quotes and dashes are compared, and where a mini-table is passed over.
 15. `qualify` never changes a place, a figure or a verdict.
 16. The table and the captions agree on who goes through.
 17. Level teams are all told the same about going through, and no more than `qualify` teams are told
     that they do.
 18. No table has two teams whose names differ only in the style of their quotes or dashes.
+19. Teams that have met often enough are level only if every head-to-head rule has found them equal,
+    in a mini-table that counted.
 
 ## Other rules
 - Without `min_meetings`, a mini-table counts even if its teams haven't all met. So mid-season a

@@ -99,6 +99,7 @@ second, and so on. If that separates any, those still equal start again from the
 **`start_again`** is `"always"` by default. With `"after_head_to_head"`, the teams that an overall
 rule's split leaves tied go on to the next entry. If the entries run out they're level, even if an
 earlier one would now separate them. A head-to-head rule's or a block's split always starts again.
+So does an overall rule's, if a mini-table was passed over in that tie because of `min_meetings`.
 
 **`min_meetings`** is a whole number of at least 1. Head-to-head rules and blocks are passed over
 unless every pair of the tied teams has that many matches with a score, at either ground, and the
@@ -194,6 +195,8 @@ The table:
   reached, and each match adds the right points, goals and wins.
 - Until two teams have met `min_meetings` times, one is above the other only if it has more points,
   or is better by one of the supplied overall rules.
+- Teams that have all met often enough are level only if each head-to-head rule and block has found
+  them equal in a mini-table that counted, which may be that of a larger tie that they were in.
 - A team loses exactly its own deduction, and no figure but its overall points changes.
 - Given the same totals, neither their order nor that of the matches changes a team's place.
 - Teams share a place just when no rule that's applied to them separates them. Every rule is

@@ -26,6 +26,8 @@ pub proof fn match_order_is_ignored(
   }
 
   prove deciding_step(tied, start, matches, book) == deciding_step(tied, start, shuffled, book)
+  prove have_all_met(tied, matches, book) == have_all_met(tied, shuffled, book)
+  prove next_start(tied, start, matches, book) == next_start(tied, start, shuffled, book)
 
   step = deciding_step(tied, start, matches, book) else return
   next = next_start(tied, start, matches, book)

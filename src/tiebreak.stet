@@ -92,9 +92,17 @@ pub spec fn deciding_step(tied: [Totals], start: Int, matches: [Match], book: Ru
   step_at(at, book)
 }
 
+// Before any step decides, the tie reaches a mini-table that doesn't count yet.
+pub spec fn passes_over(tied: [Totals], start: Int, matches: [Match], book: Rulebook) -> Bool {
+  end = deciding_index(tied, start, matches, book) else (book.tiebreakers.size + 1)
+  not have_all_met(tied, matches, book)
+    and any at in start..end { step_at(at, book).is_head_to_head() }
+}
+
 // Where the teams that the deciding step leaves tied go on from.
 pub spec fn next_start(tied: [Totals], start: Int, matches: [Match], book: Rulebook) -> Int {
   at = deciding_index(tied, start, matches, book) else return start
+  if passes_over(tied, start, matches, book) { return 0 }
   if book.start_again is :always or step_at(at, book).is_head_to_head() { 0 } else { at + 1 }
 }
 
@@ -102,6 +110,7 @@ pub spec fn next_start(tied: [Totals], start: Int, matches: [Match], book: Ruleb
 pub fn examine(tied: [Totals], start: Int, matches: [Match], book: Rulebook) -> Tie {
   require start >= 0
   claim result.size == tied.size
+  claim result.was_too_early == passes_over(tied, start, matches, book)
   claim result.split?.step == deciding_step(tied, start, matches, book)
   claim if result.split is some(split) {
     split.next_start == next_start(tied, start, matches, book)
@@ -122,6 +131,8 @@ pub fn examine(tied: [Totals], start: Int, matches: [Match], book: Rulebook) -> 
   steps = book.steps()
   for at in start..steps.size {
     invariant deciding_index(tied, start, matches, book) == deciding_index(tied, at, matches, book)
+    invariant tie.was_too_early
+      == (not counts and any passed in start..at { step_at(passed, book).is_head_to_head() })
 
     step = steps[at]
     prove step == step_at(at, book)
@@ -137,7 +148,9 @@ pub fn examine(tied: [Totals], start: Int, matches: [Match], book: Rulebook) -> 
 
     prove every i, entry in entries { entry.values == figures(step, tied[i], tied, matches, book) }
     if entries.any(entry => entry.values != entries[0].values) {
-      goes_on = book.start_again is :after_head_to_head and not step.is_head_to_head()
+      goes_on = book.start_again is :after_head_to_head
+        and not step.is_head_to_head()
+        and not tie.was_too_early
       tie.split = Split { step, entries, next_start: if goes_on { at + 1 } else { 0 } }
       return tie
     }
