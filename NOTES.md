@@ -37,6 +37,7 @@ crew wants, or should the rules be able to give a last resort, such as the resul
 18. No table has two teams whose names differ only in the style of their quotes or dashes.
 19. Teams that have met often enough are level only if every head-to-head rule has found them equal,
     in a mini-table that counted.
+20. Starting again after a mini-table is passed over changes no place in a table where none is.
 
 ## Other rules
 - Without `min_meetings`, a mini-table counts even if its teams haven't all met. So mid-season a

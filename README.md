@@ -197,6 +197,8 @@ The table:
   or is better by one of the supplied overall rules.
 - Teams that have all met often enough are level only if each head-to-head rule and block has found
   them equal in a mini-table that counted, which may be that of a larger tie that they were in.
+- If none of a team's ties passes over a mini-table, it has the place that it would have if only
+  `start_again` said when teams go back.
 - A team loses exactly its own deduction, and no figure but its overall points changes.
 - Given the same totals, neither their order nor that of the matches changes a team's place.
 - Teams share a place just when no rule that's applied to them separates them. Every rule is

@@ -1,0 +1,54 @@
+// Where no mini-table is passed over, `start_again` alone says which teams go back.
+part of ranking
+
+// None of the ties that the team is in passes over a mini-table.
+pub spec fn never_waits(
+  team: Totals,
+  tied: [Totals],
+  start: Int,
+  matches: [Match],
+  book: Rulebook,
+) -> Bool {
+  decreases tied.size
+
+  if tiebreak.passes_over(tied, start, matches, book) { return false }
+  step = deciding_step(tied, start, matches, book) else return true
+  next = next_start(tied, start, matches, book)
+  never_waits(team, left_with(team, step, tied, matches, book), next, matches, book)
+}
+
+// What `teams_above` would be if passing over a mini-table sent nobody back.
+pub spec fn above_by_start_again(
+  team: Totals,
+  tied: [Totals],
+  start: Int,
+  matches: [Match],
+  book: Rulebook,
+) -> Int {
+  decreases tied.size
+
+  at = tiebreak.deciding_index(tied, start, matches, book) else return 0
+  step = step_at(at, book)
+  next = if book.start_again is :always or step.is_head_to_head() { 0 } else { at + 1 }
+  tied.count(
+    other => figures(step, other, tied, matches, book) > figures(step, team, tied, matches, book)
+  ) + above_by_start_again(team, left_with(team, step, tied, matches, book), next, matches, book)
+}
+
+pub proof fn only_waiting_changes_a_place(
+  team: Totals,
+  tied: [Totals],
+  start: Int,
+  matches: [Match],
+  book: Rulebook,
+) {
+  require never_waits(team, tied, start, matches, book)
+  claim teams_above(team, tied, start, matches, book)
+    == above_by_start_again(team, tied, start, matches, book)
+  decreases tied.size
+
+  step = deciding_step(tied, start, matches, book) else return
+  next = next_start(tied, start, matches, book)
+  still_tied = left_with(team, step, tied, matches, book)
+  only_waiting_changes_a_place(team, still_tied, next, matches, book)
+}
