@@ -178,6 +178,11 @@ a score or without. It's a whole number of at least 1, and the return match is a
 *Without `fixture_limit`, a line that's pasted twice goes unnoticed and counts twice.* A repeat that
 stays within the limit still counts, so it helps to list the matches that are still to come.
 
+*But where a fixture is listed again with no score, a finished match can count twice.* The live
+score goes into the first line for that fixture with no score. If you enter the result at full time
+and run the same live command, the score goes into the next line too, and nothing can tell that from
+a real second match. So drop `--home`, `--away` and `--score` once the result is entered.
+
 ## How far to trust it
 
 ### Proved
