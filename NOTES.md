@@ -1,13 +1,7 @@
 # Notes
 
 ## Open questions
-**What should be shown when level teams compete for the last places that go through?** With
-`"qualify": 2` and places 1, =2, =2, 4, the ticket's line would follow the second row. But level
-teams are listed by name, so the alphabet would send one through and put the other out, against
-rule 4. For now, neither goes through or misses out. The line follows the teams above them, and is
-left out if there are none. A note says `Undecided: 2 teams are level for 1 place`, and their
-captions end with `As it stands, their qualification is undecided.` Is that the wording that the
-crew wants, or should the rules be able to give a last resort, such as the result of drawing lots?
+None.
 
 ## Rules that must always hold
 1. Every team appears in the table exactly once.

@@ -160,7 +160,7 @@ and it changes no place, figure or verdict.
 *The line never parts level teams,* since they're only listed by name. If there's room for some of
 them but not all, it follows the teams above them, and is left out if there are none. Their captions
 end with `As it stands, their qualification is undecided.` The table gets a note, before any on
-deductions, such as `Undecided: 2 teams are level for 1 place`.
+deductions, such as `Undecided: 2 teams are level for 1 place`. There's no last resort, such as lots.
 
 ### Catching slips
 
