@@ -742,6 +742,7 @@ test "compare reports what the old display gets wrong for not knowing the option
     1-1    1st    2nd   WRONG: out of order
 
     The old display would be wrong on 3 of 4 scorelines.
+    That counts places only. It also shows too many points for any team with a deduction.
 
     Brent 0-0 Avon
       Shown 2nd, but Brent are 1st with 2 points.
@@ -759,6 +760,29 @@ test "compare reports what the old display gets wrong for not knowing the option
   scenarios.run(main, autostart: false, () => {
     expect run_with(matches, keys, "compare --home Brent --away Avon --score 0-0 --more 1")
       == printed(expected)
+  })
+}
+
+test "compare warns of wrong points if there's a deduction, even one that moves nobody"
+    with scenarios {
+  report = """
+    As it stands: Calder 0-1 Avon
+
+    Score  Calder  Avon  Old display
+    0-1    3rd     1st   right
+
+    The old display would be wrong on 0 of 1 scoreline.
+    """
+  (deducted, warning) = each(
+    (
+      `{"Avon": 1}`,
+      "\nThat counts places only. It also shows too many points for any team with a deduction.",
+    ),
+    (`{}`, ""),
+  )
+  with_example(() => {
+    write_file("rules.json", example_rules.replace(`{`, "\{\"deductions\": {deducted},"))
+    expect run_command("compare {live_inputs} --score 0-1 --more 0") == printed(report + warning)
   })
 }
 
