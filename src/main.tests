@@ -295,6 +295,7 @@ test "table and captions print what the model says" (
 fn MatchDay.expected_comparison(self, now: Score, more: Int) -> List<Text> {
   Match { home, away, .. } = @matches[@live_at]
   var lines: List<Text> = ["Score {home} {away} Old display"], corrections = List<Text>(), wrong = 0
+  var shows_wrong_points = false
   for home_goals in now.home..=now.home + more {
     for away_goals in now.away..=now.away + more {
       score = "{home_goals}-{away_goals}"
@@ -303,6 +304,11 @@ fn MatchDay.expected_comparison(self, now: Score, more: Int) -> List<Text> {
       shown = model.old_order(matches, @book) else old_display.order(matches, @book)
       verdict = model.verdict(shown, matches, @book)
       lines.push("{score} {position_in(places, home)} {position_in(places, away)} {verdict.label}")
+      for shown_totals in old_display.totals(matches, @book) {
+        proper = model.season_total(shown_totals.team, :points, matches, @book)
+        if shown_totals.points_earned != proper { shows_wrong_points = true }
+      }
+
       if verdict is :right { continue }
       wrong += 1
       corrections.push("{home} {score} {away}")
@@ -317,6 +323,7 @@ fn MatchDay.expected_comparison(self, now: Score, more: Int) -> List<Text> {
 
   tried = (lines.size - 1).with_noun("scoreline", "scorelines")
   lines.push("The old display would be wrong on {wrong} of {tried}")
+  if shows_wrong_points { lines.push("That counts places only") }
   lines + corrections
 }
 
