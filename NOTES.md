@@ -23,7 +23,8 @@ None.
 12. No mini-table decides a place before its teams have met as often as the rules ask.
 13. A deduction changes no figure but that team's overall points.
 14. Rules without `qualify` get exactly the answers that they got before there was such a key,
-    except in how quotes and dashes are compared, and where a mini-table is passed over.
+    except in how quotes and dashes are compared, where a mini-table is passed over, and in
+    `compare`'s line on deductions.
 15. `qualify` never changes a place, a figure or a verdict.
 16. The table and the captions agree on who goes through.
 17. Level teams are all told the same about going through, and no more than `qualify` teams are told
@@ -37,8 +38,7 @@ None.
 - Without `min_meetings`, a mini-table counts even if its teams haven't all met. So mid-season a
   team can lose a tie to one that it hasn't played.
 - The old display is given the supplied points and tiebreakers, with each block opened out in order.
-  It knows nothing of `start_again`, `min_meetings` or `deductions`. `compare` judges only its
-  places, so it's "right" if a deduction moves nobody, though it would show too many points.
+  It knows nothing of `start_again`, `min_meetings` or `deductions`.
 - A caption has a sentence for each rule of a block that separates any of the teams still equal with
   its own. It names only those, but its figures and its N are the whole mini-table's.
 - A caption says that a mini-table doesn't count yet once for each tie in which one was passed over.

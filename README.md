@@ -111,7 +111,10 @@ The caption and a note under the table give the amount. Names are compared as `-
 that's in no match, or a team that's given twice, is refused.
 
 The old display gets each block opened out in order. It knows nothing of the three keys, and
-`compare` reports the places that it therefore gets wrong.
+`compare` reports the places that it therefore gets wrong. A deduction that moves nobody leaves a
+scoreline "right", so whenever any team has one, this line follows the count:
+
+    That counts places only. It also shows too many points for any team with a deduction.
 
 These rules break ties [UEFA's way](example/uefa.json), which puts Romania top of Euro 2024's
 Group E:

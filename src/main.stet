@@ -169,7 +169,7 @@ fn run(options: Options) -> Text {
       game = live_match else fail BadInput { message: "compare needs --home and --away" }
       proof slips.live_score_keeps_teams(game, rules.teams else [])
       outcomes = forecast.outcomes(game, book, rules.qualify, score, compare.more.goals)
-      heading + display.forecast_report(game, outcomes)
+      heading + display.forecast_report(game, outcomes, book)
     }
   }
 }
