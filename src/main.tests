@@ -565,6 +565,23 @@ test "a block is one or more head-to-head rules, and nothing else" with scenario
   expect_refusal("\"tiebreakers\": [{entry}]", naming: "tiebreakers")
 }
 
+test "a misspelt rule in a block is offered only the head-to-head rules" with scenarios {
+  expect_refusal(
+    `"tiebreakers": [["head_to_head_pts"]]`,
+    naming: `rules.json: "tiebreakers[0][0]": must be head_to_head_points, `
+      + "head_to_head_goal_difference, head_to_head_goals_scored, head_to_head_away_goals or "
+      + "head_to_head_wins\n",
+  )
+}
+
+test "an unknown key is named, with the keys that are allowed" with scenarios {
+  expect_refusal(
+    two_tiebreakers + `, "qualifies": 1`,
+    naming: `rules.json: line 1: "qualifies" isn't allowed here. A key must be win, draw, `
+      + "tiebreakers, start_again, min_meetings, deductions, teams, fixture_limit or qualify.\n",
+  )
+}
+
 test "teams that an overall rule leaves tied can go on without going back" with scenarios {
   matches = """
     Avon,Brent,1,0
