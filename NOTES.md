@@ -19,12 +19,13 @@ None.
 10. `teams` and `fixture_limit` only ever refuse. Files that pass them get exactly the answer that
     they'd get without them.
 11. Rules with no block, `start_again`, `min_meetings` or `deductions` get exactly the answers that
-    they got before there were such options, except in how quotes and dashes are compared.
+    they got before there were such options, except in how quotes and dashes are compared, and in
+    the advice on an unknown key.
 12. No mini-table decides a place before its teams have met as often as the rules ask.
 13. A deduction changes no figure but that team's overall points.
 14. Rules without `qualify` get exactly the answers that they got before there was such a key,
-    except in how quotes and dashes are compared, where a mini-table is passed over, and in
-    `compare`'s line on deductions.
+    except in how quotes and dashes are compared, starting again after a mini-table is passed over,
+    `compare`'s line on deductions, and the advice on misspelt rules.
 15. `qualify` never changes a place, a figure or a verdict.
 16. The table and the captions agree on who goes through.
 17. Level teams are all told the same about going through, and no more than `qualify` teams are told
@@ -52,6 +53,8 @@ None.
 - A team with no result yet is in the table, with no points. A loss earns nothing.
 - An empty `deductions` deducts nothing. A deduction, a `min_meetings` or a `qualify` that's written
   as `1.0` is refused.
+- An unknown key in the rules is refused by name, with the keys that are allowed. A misspelt rule is
+  refused with the rules that could stand there, which in a block are only the head-to-head ones.
 - `qualify` is checked against all the teams in the matches, including any with no result yet.
 - Only exactly 1 is a "point", so it's "-1 points". Captions and notes write points and deductions
   with commas, as in 1,000.

@@ -97,10 +97,33 @@ pub data RulesFile {
 
 RulesFile is Json { null_is_none = false }
 
+const allowed_keys =
+  "win, draw, tiebreakers, start_again, min_meetings, deductions, teams, fixture_limit or qualify"
+
 pub fn parse(text: Str) -> RulesFile {
-  json.decode_strict<RulesFile>(text) catch e {
-    // json's own message puts a * in place of a Map's key, but the crew needs the team's name.
-    if e.path.starts_with("deductions") { fail e.with_logged_path(system.unquoted_line(e.path)) }
-    fail e
+  json.decode_strict<RulesFile>(text) catch e { fail reworded(e) }
+}
+
+// Mends those of json's messages that wouldn't tell the crew what to put right.
+fn reworded(take e: json.Error) -> json.Error {
+  // It says "line 1: wins isn't allowed here. Did you mean win?", but names only a near miss.
+  reason = "{e.reason}"
+  if reason.cut_text(" isn't allowed here") is (subject, some(rest)) {
+    line = subject.cut(':').0
+    guess = rest.trim_prefix(".")
+    advice = "{line}: \"{e.path}\" isn't allowed here.{guess} A key must be {allowed_keys}."
+    return json.Error { path: "", reason: system.unquoted_line(advice) }
   }
+
+  // It offers every rule, even inside a block.
+  if e.has_wrong_form() and e.path.starts_with("tiebreakers[") and e.path.contains("][") {
+    names = Rule.all.filter(rule => rule.is_head_to_head).map(rule => "{rule.name}")
+    last = names.size - 1
+    advice = "must be {names[..last].join(", ")} or {names[last]}"
+    return json.Error { ..e, reason: system.unquoted_line(advice) }
+  }
+
+  // It puts a * in place of a Map's key, but the crew needs the team's name.
+  if e.path.starts_with("deductions") { return e.with_logged_path(system.unquoted_line(e.path)) }
+  e
 }
