@@ -46,7 +46,6 @@ pub proof fn plain_rules_keep_their_places(
 
   same_rule_decides(tied, 0, rules, matches, book)
   at = rules.find_where(rule => rule_separates(rule, tied, matches, book)) else return
-  prove next_start(tied, 0, matches, book) == 0
   one_rule_divides_alike(team, rules[at], tied, matches, book)
   still_tied = left_with(team, :single(rules[at]), tied, matches, book)
   plain_rules_keep_their_places(team, still_tied, rules, matches, book)
