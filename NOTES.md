@@ -31,8 +31,8 @@ None.
 17. Level teams are all told the same about going through, and no more than `qualify` teams are told
     that they do.
 18. No table has two teams whose names differ only in the style of their quotes or dashes.
-19. Teams that have met often enough are level only if every head-to-head rule has found them equal,
-    in a mini-table that counted.
+19. If all the teams that share a place have met often enough, every head-to-head rule has found them
+    equal, in a mini-table that counted.
 20. Starting again after a mini-table is passed over changes no place in a table where none is.
 
 ## Other rules
@@ -67,8 +67,8 @@ None.
 - Extra spaces in a name in the file are dropped. Two names that differ only in case, typography or
   hidden characters are refused, as are a team that plays itself, half a score and a file with no
   matches.
-- Typography is the style of a quote or a dash, as in README.md, and forms such as full-width letters.
-  Quotes are in a row if only hidden characters stand between them, but not if a space does.
+- Typography is the style of a quote or a dash, as in README.md, and forms such as full-width
+  letters. Quotes are in a row if only hidden characters stand between them, but not if a space does.
 - Case includes Turkish and Greek capitals, so the dot on an i and the accents on Greek letters
   don't tell two teams apart. Any other accent does.
 - A quoted cell may hold a line break. But a row that has one is refused if its cells also hold a

@@ -163,7 +163,8 @@ and it changes no place, figure or verdict.
 *The line never parts level teams,* since they're only listed by name. If there's room for some of
 them but not all, it follows the teams above them, and is left out if there are none. Their captions
 end with `As it stands, their qualification is undecided.` The table gets a note, before any on
-deductions, such as `Undecided: 2 teams are level for 1 place`. There's no last resort, such as lots.
+deductions, such as `Undecided: 2 teams are level for 1 place`. There's no last resort, such as
+drawing lots.
 
 ### Catching slips
 
@@ -203,8 +204,8 @@ The table:
   reached, and each match adds the right points, goals and wins.
 - Until two teams have met `min_meetings` times, one is above the other only if it has more points,
   or is better by one of the supplied overall rules.
-- Teams that have all met often enough are level only if each head-to-head rule and block has found
-  them equal in a mini-table that counted, which may be that of a larger tie that they were in.
+- If all the teams that share a place have met often enough, each head-to-head rule and block has
+  found them equal in a mini-table that counted. That may be the mini-table of a larger tie.
 - If none of a team's ties passes over a mini-table, it has the place that it would have if only
   `start_again` said when teams go back.
 - A team loses exactly its own deduction, and no figure but its overall points changes.
@@ -252,8 +253,9 @@ The older module lists each team in the matches exactly once. If it doesn't, no 
 - **The Python:** its totals, that they don't depend on the order of the matches, and its old order.
   A circle's old order is an accident of how Python sorts, so beyond a few examples it's only tested
   to put points first.
-- **The input:** reading the files, refusing a key's bad value, deciding whether two names are one
-  team's, and passing the matches and the options to each command.
+- **The input:** reading the files, refusing a key's bad value, the advice on a misspelt rule or key,
+  deciding whether two names are one team's, quotes and dashes included, and passing the matches and
+  the options to each command.
 - **The checks for slips:** which line and which names a refusal gives, and that files that pass get
   the same output as they would without the keys.
 - **`qualify`:** drawing the line, the note on undecided teams, each caption's last sentence, and
@@ -262,7 +264,8 @@ The older module lists each team in the matches exactly once. If it doesn't, no 
   entry of `tiebreakers` holds, and reading a figure from the totals.
 - **The output:** the captions, including when they say that a mini-table doesn't count yet, the
   notes on deductions, the `=` and "joint" of level teams and the order that they're listed in, the
-  two live teams' positions in `compare`, the layout, and which exit code a failure gets.
+  two live teams' positions in `compare` and its line on deductions, the layout, and which exit code a
+  failure gets.
 
 The tests run each command on generated leagues and rules. They compare its rows, its verdicts and
 each caption's first sentence with those of a separate plain model, in src/model.tests. The rest of
