@@ -8,17 +8,45 @@ import ./rulebook { Rulebook }
 import ./samples { Club, FewGoals, played, random_regulations, round_robin, unplayed, usual_rules }
 import ./season { Goals }
 
+// What the crew's two files hold.
+pub data Files { matches: Text, rules: Text }
+
 const example_matches: [u8] = embed "../example/matches.csv"
 const example_rules: [u8] = embed "../example/rules.json"
-const inputs = "--matches matches.csv --rules rules.json"
-const live_inputs = "{inputs} --home Calder --away Avon"
 
-fn with_example(scene: fn()) {
+// The files in example/, where Calder v Avon is still to be played.
+pub const example = Files {
+  matches: example_matches.utf8_lossy(),
+  rules: example_rules.utf8_lossy(),
+}
+
+pub const example_live = "--home Calder --away Avon"
+
+// The files that have these lines of matches below the header, and these keys in the rules.
+pub fn files(lines: Str, keys: Str) -> Files {
+  Files { matches: "home,away,home_goals,away_goals\n{lines}\n", rules: "\{{keys}}" }
+}
+
+// Runs a command on a new machine that has these files, as matches.csv and rules.json.
+pub fn Files.run(
+  self,
+  command: Str,
+  paths: Str = "--matches matches.csv --rules rules.json",
+) -> CommandResult {
+  var result: CommandResult? = none
   scenarios.run(main, autostart: false, () => {
-    write_file("matches.csv", example_matches)
-    write_file("rules.json", example_rules)
-    scene()
+    write_file("matches.csv", @matches)
+    write_file("rules.json", @rules)
+    result = run_command("{command} {paths}")
   })
+
+  result else panic("the scene has run")
+}
+
+// The keys that make up these rules.
+pub fn keys_of(book: Rulebook) -> Text {
+  written = json.encode(book)
+  written[1..written.size - 1]
 }
 
 fn printed(lines: Str) -> CommandResult { CommandResult { stdout: "{lines}\n" } }
@@ -35,29 +63,25 @@ test "the table before kick-off" with scenarios {
       3  Calder   2  1  0  1   1   2  -1    3
       4  Derwent  3  0  0  3   1   5  -4    0
     """
-  with_example(() => { expect run_command("table {inputs}") == printed(expected) })
+  expect example.run("table") == printed(expected)
 }
 
 test "a mistake in a file is reported, with where it is" with scenarios {
-  with_example(() => {
-    expect run_command("table --matches x --rules rules.json")
-      == refused("x: no such file or folder")
-    expect run_command("table --matches matches.csv --rules x")
-      == refused("x: no such file or folder")
-    write_file("rules.json", `{"draw": 4, "tiebreakers": []}`)
-    expect run_command("table {inputs}")
-      == refused("rules.json: a draw can't be worth more than a win")
-    write_file("matches.csv", "home,away,home_goals,away_goals\nAvon,Avon,1,0\n")
-    expect run_command("table {inputs}") == refused("matches.csv: line 2: a team can't play itself")
-  })
+  expect example.run("table", paths: "--matches x --rules rules.json")
+    == refused("x: no such file or folder")
+  expect example.run("table", paths: "--matches matches.csv --rules x")
+    == refused("x: no such file or folder")
+  bad_rules = `"draw": 4, "tiebreakers": []`
+  expect Files { ..example, rules: "\{{bad_rules}}" }.run("table")
+    == refused("rules.json: a draw can't be worth more than a win")
+  expect files("Avon,Avon,1,0", bad_rules).run("table")
+    == refused("matches.csv: line 2: a team can't play itself")
 }
 
 test "a file with no matches doesn't blank the scoreboard" with scenarios {
   contents = each("", "junk", "home,away,home_goals,away_goals\n")
-  with_example(() => {
-    write_file("matches.csv", contents)
-    expect run_command("table {inputs}") == refused("matches.csv: it lists no matches")
-  })
+  expect Files { ..example, matches: contents }.run("table")
+    == refused("matches.csv: it lists no matches")
 }
 
 test "the live score can make a tie of three" with scenarios {
@@ -70,9 +94,7 @@ test "the live score can make a tie of three" with scenarios {
       3  Avon     3  2  0  1   3   3   0    6
       4  Derwent  3  0  0  3   1   5  -4    0
     """
-  with_example(() => {
-    expect run_command("table {live_inputs} --score 3-0") == printed(expected)
-  })
+  expect example.run("table {example_live} --score 3-0") == printed(expected)
 }
 
 test "level teams share a marked place" with scenarios {
@@ -84,11 +106,8 @@ test "level teams share a marked place" with scenarios {
      =1  Calder  1  0  1  0   0   0   0    1
       3  Brent   0  0  0  0   0   0   0    0
     """
-  with_example(() => {
-    write_file("matches.csv", "home,away,home_goals,away_goals\nCalder,Avon,,\nAvon,Brent,,\n")
-    write_file("rules.json", json.encode(usual_rules))
-    expect run_command("table {live_inputs}") == printed(expected)
-  })
+  expect files("Calder,Avon,,\nAvon,Brent,,", keys_of(usual_rules)).run("table {example_live}")
+    == printed(expected)
 }
 
 test "a live match that's wrong or half given is refused" with scenarios {
@@ -100,11 +119,9 @@ test "a live match that's wrong or half given is refused" with scenarios {
     ("--score 1-0", "--score needs --home and --away"),
     ("--home Calder --away Avon --score 1", "a score such as 2-1"),
   )
-  with_example(() => {
-    result = run_command("table {inputs} {arguments}")
-    expect result.exit_code == 2 and result.stdout == ""
-    expect result.stderr.contains(message)
-  })
+  result = example.run("table {arguments}")
+  expect result.exit_code == 2 and result.stdout == ""
+  expect result.stderr.contains(message)
 }
 
 test "captions come one to a line" with scenarios {
@@ -116,9 +133,7 @@ test "captions come one to a line" with scenarios {
     Calder are 3rd with 4 points.
     Derwent are 4th with 0 points.
     """
-  with_example(() => {
-    expect run_command("captions {live_inputs} --score 1-1") == printed(expected)
-  })
+  expect example.run("captions {example_live} --score 1-1") == printed(expected)
 }
 
 test "compare lists each scoreline, and corrects the wrong ones" with scenarios {
@@ -138,34 +153,26 @@ test "compare lists each scoreline, and corrects the wrong ones" with scenarios 
       Shown 3rd, but Calder are 2nd with 6 points. On overall goal difference, Calder (+1) are behind Brent (+2). On points in a mini-table of 2, Calder (3) are ahead of Avon (0).
       Shown 1st, but Avon are 3rd with 6 points. On overall goal difference, Avon (+1) are behind Brent (+2). On points in a mini-table of 2, Avon (0) are behind Calder (3).
     """
-  with_example(() => {
-    expect run_command("compare {live_inputs} --score 1-0 --more 1") == printed(expected)
-  })
+  expect example.run("compare {example_live} --score 1-0 --more 1") == printed(expected)
 }
 
 test "compare needs a live match, and scores that are in range" with scenarios {
-  with_example(() => {
-    expect run_command("compare {inputs}") == refused("compare needs --home and --away")
-    expect run_command("compare {live_inputs} --score 9999-0")
-      == refused("--score and --more add up to over 9999 goals")
-  })
+  expect example.run("compare") == refused("compare needs --home and --away")
+  expect example.run("compare {example_live} --score 9999-0")
+    == refused("--score and --more add up to over 9999 goals")
 }
 
 test "compare refuses more than 20 further goals, and gives the limit" with scenarios {
   more = each("21", "333", "10000", "99999999999999999999")
-  with_example(() => {
-    result = run_command("compare {live_inputs} --more {more}")
-    expect result.exit_code == 2 and result.stdout == ""
-    expect result.stderr.contains("0 to 20")
-    expect OldModule.order never called
-  })
+  result = example.run("compare {example_live} --more {more}")
+  expect result.exit_code == 2 and result.stdout == ""
+  expect result.stderr.contains("0 to 20")
+  expect OldModule.order never called
 }
 
 test "compare takes up to 20 further goals, as its help says" with scenarios {
-  with_example(() => {
-    expect run_command("compare {live_inputs} --more 20").stdout.contains(" of 441 scorelines.")
-    expect run_command("compare --help").stdout.contains("(0 to 20) (3 by default)")
-  })
+  expect example.run("compare {example_live} --more 20").stdout.contains(" of 441 scorelines.")
+  expect example.run("compare --help", paths: "").stdout.contains("(0 to 20) (3 by default)")
 }
 
 fn failed(message: Str) -> CommandResult {
@@ -174,36 +181,28 @@ fn failed(message: Str) -> CommandResult {
 
 test "nothing is shown if the older module's totals fail" with scenarios {
   command = each("table", "captions", "compare")
-  with_example(() => {
-    OldModule.totals.answer_next(glue.LibraryError { message: "boom" })
-    expect run_command("{command} {live_inputs}") == failed("the older module failed: boom")
-  })
+  OldModule.totals.answer_next(glue.LibraryError { message: "boom" })
+  expect example.run("{command} {example_live}") == failed("the older module failed: boom")
 }
 
 test "nothing is shown if the older module's totals list the wrong teams" with scenarios {
   command = each("table", "captions", "compare")
-  with_example(() => {
-    OldModule.totals.answer_next(["Avon", "Brent", "Calder"].map(team => Totals { team }))
-    expect run_command("{command} {live_inputs}")
-      == failed("the older module didn't list every team exactly once")
-  })
+  OldModule.totals.answer_next(["Avon", "Brent", "Calder"].map(team => Totals { team }))
+  expect example.run("{command} {example_live}")
+    == failed("the older module didn't list every team exactly once")
 }
 
 test "compare shows nothing if the old order fails, even after a scoreline that worked"
     with scenarios {
-  with_example(() => {
-    OldModule.order.answer_next(["Avon", "Brent", "Calder", "Derwent"])
-    OldModule.order.answer_next(glue.LibraryError { message: "boom" })
-    expect run_command("compare {live_inputs}") == failed("the older module failed: boom")
-  })
+  OldModule.order.answer_next(["Avon", "Brent", "Calder", "Derwent"])
+  OldModule.order.answer_next(glue.LibraryError { message: "boom" })
+  expect example.run("compare {example_live}") == failed("the older module failed: boom")
 }
 
 test "compare shows nothing if the old order lists the wrong teams" with scenarios {
-  with_example(() => {
-    OldModule.order.answer_next(["Avon", "Brent", "Calder", "Calder"])
-    expect run_command("compare {live_inputs}")
-      == failed("the older module didn't list every team exactly once")
-  })
+  OldModule.order.answer_next(["Avon", "Brent", "Calder", "Calder"])
+  expect example.run("compare {example_live}")
+    == failed("the older module didn't list every team exactly once")
 }
 
 // A league, its rules, and which of its matches is the live one.
@@ -226,18 +225,16 @@ fn MatchDay.ending(self, home_goals: Goals, away_goals: Goals) -> List<Match> {
   matches
 }
 
-// Runs a command, with `keys` put at the start of the rules.
+// Runs a command on the live match, with `keys` put at the start of the rules.
 fn MatchDay.run(self, command: Str, keys: Str = "") -> CommandResult {
-  var csv = "home,away,home_goals,away_goals\n"
-  for game in @matches {
+  lines = @matches.map(game => {
     goals = game.score.map(score => "{score.home},{score.away}") else ","
-    csv.add("{game.home},{game.away},{goals}\n")
-  }
+    "{game.home},{game.away},{goals}"
+  })
 
-  write_file("matches.csv", csv)
-  write_file("rules.json", "\{{keys}{json.encode(@book).trim_prefix("\{")}")
   game = @matches[@live_at]
-  run_command("{command} {inputs} --home {game.home} --away {game.away}")
+  files(lines.join("\n"), keys + keys_of(@book))
+    .run("{command} --home {game.home} --away {game.away}")
 }
 
 // The lines that a command prints below its heading. Each has one space between its columns, and is
@@ -285,11 +282,9 @@ test "table and captions print what the model says" (
     "{team}: {model.deduction(team, day.book).with_noun("point")} deducted"
   })
 
-  scenarios.run(main, autostart: false, () => {
-    expect day.lines_printed("table --score {home_goals}-{away_goals}")[1..] == rows + notes
-    expect day.lines_printed("captions --score {home_goals}-{away_goals}")
-      == places.map(((_, team)) => first_sentence(team, matches, day.book))
-  })
+  expect day.lines_printed("table --score {home_goals}-{away_goals}")[1..] == rows + notes
+  expect day.lines_printed("captions --score {home_goals}-{away_goals}")
+    == places.map(((_, team)) => first_sentence(team, matches, day.book))
 }
 
 fn MatchDay.expected_comparison(self, now: Score, more: Int) -> List<Text> {
@@ -336,15 +331,12 @@ test "compare prints what the model says" (
   day = match_day(seed)
   now = Score { home: home_goals, away: away_goals }
   expected = day.expected_comparison(now, more)
-  scenarios.run(main, autostart: false, () => {
-    expect day.lines_printed("compare --score {now} --more {more}") == expected
-  })
+  expect day.lines_printed("compare --score {now} --more {more}") == expected
 }
 
 test "compare goes by the supplied points" with scenarios {
   // Brent's two draws put them first only if a draw is worth more than half of a win.
   matches = """
-    home,away,home_goals,away_goals
     Avon,Calder,1,0
     Brent,Calder,0,0
     Brent,Derwent,,
@@ -354,32 +346,17 @@ test "compare goes by the supplied points" with scenarios {
     (`"win": 3, "draw": 2`, "0-0    1st    3rd      right"),
     (`"win": 1, "draw": 1`, "0-0    1st    3rd      right"),
   )
-  with_example(() => {
-    write_file("matches.csv", matches)
-    write_file("rules.json", "\{{points}, \"tiebreakers\": [\"goal_difference\"]}")
-    result = run_command("compare {inputs} --home Brent --away Derwent --more 0")
-    expect result.stdout.lines()[3] == line
-  })
-}
-
-// Writes the two files, with `keys` added to the rules.
-fn with_files(matches: Str, keys: Str, scene: fn()) {
-  scenarios.run(main, autostart: false, () => {
-    write_file("matches.csv", "home,away,home_goals,away_goals\n{matches}\n")
-    write_file(
-      "rules.json",
-      "\{\"tiebreakers\": [\"head_to_head_points\", \"goal_difference\"], {keys}}",
-    )
-    scene()
-  })
+  keys = points + `, "tiebreakers": ["goal_difference"]`
+  result = files(matches, keys).run("compare --home Brent --away Derwent --more 0")
+  expect result.stdout.lines()[3] == line
 }
 
 test "a misspelt name doesn't make a second team, if the teams are listed" with scenarios {
   command = each("table", "captions", "compare --home Brent --away Alaves")
-  with_files("Alavés,Brent,1,0\nBrent,Alaves,,", `"teams": ["Alavés", "Brent"]`, () => {
-    expect run_command("{command} {inputs}")
-      == refused(`matches.csv: line 3: "Alaves" isn't among the teams in the rules`)
-  })
+  matches = "Alavés,Brent,1,0\nBrent,Alaves,,"
+  keys = two_tiebreakers + `, "teams": ["Alavés", "Brent"]`
+  expect files(matches, keys).run(command)
+    == refused(`matches.csv: line 3: "Alaves" isn't among the teams in the rules`)
 }
 
 test "a mistake in the list of teams is refused, with the team's name" with scenarios {
@@ -387,9 +364,9 @@ test "a mistake in the list of teams is refused, with the team's name" with scen
     (`["Avon", "Brent", "Calder"]`, `"Calder" is listed among the teams, but is in no match`),
     (`["Avon", "Brent", "AVON"]`, `a team is listed twice, as "Avon" and "AVON"`),
   )
-  with_files("Avon,Brent,1,0", "\"teams\": {teams}", () => {
-    expect run_command("captions {inputs}") == refused("rules.json: {message}")
-  })
+  matches = "Avon,Brent,1,0"
+  keys = "{two_tiebreakers}, \"teams\": {teams}"
+  expect files(matches, keys).run("captions") == refused("rules.json: {message}")
 }
 
 test "the table keeps the matches' spelling, and not the list's" with scenarios {
@@ -399,29 +376,24 @@ test "the table keeps the matches' spelling, and not the list's" with scenarios 
       2  Queen's Park  0  0  0  0   0   0   0    0
       3  KaPa          1  0  0  1   0   2  -2    0
     """
-  with_files(
-    "KäPa,KaPa,2,0\nKaPa,Queen's Park,,",
-    `"teams": ["queen’s  park", "KAPA", "KäPa"]`,
-    () => { expect run_command("table {inputs}") == printed(expected) },
-  )
+  keys = two_tiebreakers + `, "teams": ["queen’s  park", "KAPA", "KäPa"]`
+  expect files("KäPa,KaPa,2,0\nKaPa,Queen's Park,,", keys).run("table") == printed(expected)
 }
 
 test "a line that's pasted twice doesn't count twice, if there's a fixture limit" with scenarios {
   command = each("table", "captions")
-  with_files("Avon,Brent,1,0\nAvon,Brent,1,0", `"fixture_limit": 1`, () => {
-    expect run_command("{command} {inputs}") == refused(
-      "matches.csv: line 3: Avon v Brent is listed more often than the fixture limit of 1"
-    )
-  })
+  matches = "Avon,Brent,1,0\nAvon,Brent,1,0"
+  keys = two_tiebreakers + `, "fixture_limit": 1`
+  expect files(matches, keys).run(command)
+    == refused("matches.csv: line 3: Avon v Brent is listed more often than the fixture limit of 1")
 }
 
 test "nor does the live match, if it's also there with a score" with scenarios {
   command = each("table", "captions", "compare")
-  with_files("Avon,Brent,,\nBrent,Calder,0,0\nAvon,Brent,2,1", `"fixture_limit": 1`, () => {
-    expect run_command("{command} {inputs} --home Avon --away Brent") == refused(
-      "matches.csv: line 4: Avon v Brent is listed more often than the fixture limit of 1"
-    )
-  })
+  matches = "Avon,Brent,,\nBrent,Calder,0,0\nAvon,Brent,2,1"
+  keys = two_tiebreakers + `, "fixture_limit": 1`
+  expect files(matches, keys).run("{command} --home Avon --away Brent")
+    == refused("matches.csv: line 4: Avon v Brent is listed more often than the fixture limit of 1")
 }
 
 test "the return match is a different fixture" with scenarios {
@@ -432,20 +404,16 @@ test "the return match is a different fixture" with scenarios {
       1  Brent  2  1  0  1   2   1  +1    3
       2  Avon   2  1  0  1   1   2  -1    3
     """
-  with_files(
-    "Avon,Brent,1,0\nBrent,Avon,,",
-    `"teams": ["Brent", "Avon"], "fixture_limit": 1`,
-    () => {
-      expect run_command("table {inputs} --home Brent --away Avon --score 2-0") == printed(expected)
-    },
-  )
+  keys = two_tiebreakers + `, "teams": ["Brent", "Avon"], "fixture_limit": 1`
+  command = "table --home Brent --away Avon --score 2-0"
+  expect files("Avon,Brent,1,0\nBrent,Avon,,", keys).run(command) == printed(expected)
 }
 
 test "a fixture counts as often as the limit allows" with scenarios {
-  with_files("Avon,Brent,1,0\nAvon,Brent,1,0\nBrent,Avon,,", `"fixture_limit": 2`, () => {
-    expect run_command("captions {inputs}")
-      == printed("Avon are 1st with 6 points.\nBrent are 2nd with 0 points.")
-  })
+  matches = "Avon,Brent,1,0\nAvon,Brent,1,0\nBrent,Avon,,"
+  keys = two_tiebreakers + `, "fixture_limit": 2`
+  expect files(matches, keys).run("captions")
+    == printed("Avon are 1st with 6 points.\nBrent are 2nd with 0 points.")
 }
 
 // A close-run league with up to two lines repeated, and each key either left out, right or a little
@@ -473,24 +441,17 @@ test "the keys refuse what the model does, and change no other answer" (seed: u6
   fits = (not has_list or model.has_teams(day.matches, teams))
     and (limit == 0 or model.most_repeats(day.matches) <= limit)
 
-  scenarios.run(main, autostart: false, () => {
-    for command in ["table --score 2-1", "captions", "compare --more 1"] {
-      result = day.run(command, keys)
-      if fits {
-        expect result.exit_code == 0 and result == day.run(command)
-      } else {
-        expect result.exit_code == 2 and result.stdout == ""
-      }
+  for command in ["table --score 2-1", "captions", "compare --more 1"] {
+    result = day.run(command, keys)
+    if fits {
+      expect result.exit_code == 0 and result == day.run(command)
+    } else {
+      expect result.exit_code == 2 and result.stdout == ""
     }
-  })
+  }
 }
 
-// Runs a command on these matches and these keys of the rules.
-fn run_with(matches: Str, keys: Str, command: Str) -> CommandResult {
-  write_file("matches.csv", "home,away,home_goals,away_goals\n{matches}\n")
-  write_file("rules.json", "\{{keys}}")
-  run_command("{command} {inputs}")
-}
+const two_tiebreakers = `"tiebreakers": ["head_to_head_points", "goal_difference"]`
 
 const uefa = """
   "tiebreakers": [
@@ -501,15 +462,25 @@ const uefa = """
   "start_again": "after_head_to_head"
   """
 
+// Euro 2024's Group E, where all four teams finished with 4 points.
+const group_e = """
+  Romania,Ukraine,3,0
+  Belgium,Slovakia,0,1
+  Slovakia,Ukraine,1,2
+  Belgium,Romania,2,0
+  Slovakia,Romania,1,1
+  Ukraine,Belgium,0,0
+  """
+
+// Runs a command on Group E as if the match between these two teams were still live.
+fn run_group_e(home: Str, away: Str, keys: Str, command: Str) -> CommandResult {
+  fixture = "{home},{away},"
+  lines =
+    group_e.lines().map(line => if line.starts_with(fixture) { "{fixture}," } else { "{line}" })
+  files(lines.join("\n"), keys).run("{command} --home {home} --away {away}")
+}
+
 test "Euro 2024, group E, which Romania won on the mini-table of all four" with scenarios {
-  matches = """
-    Romania,Ukraine,3,0
-    Belgium,Slovakia,0,1
-    Slovakia,Ukraine,1,2
-    Belgium,Romania,2,0
-    Slovakia,Romania,,
-    Ukraine,Belgium,0,0
-    """
   expected = """
     As it stands: Slovakia 1-1 Romania
 
@@ -518,10 +489,7 @@ test "Euro 2024, group E, which Romania won on the mini-table of all four" with 
     Slovakia are 3rd with 4 points. On goal difference in a mini-table of 4, Slovakia (0) are behind Belgium (+1) and Romania (+1) but ahead of Ukraine (-2).
     Ukraine are 4th with 4 points. On goal difference in a mini-table of 4, Ukraine (-2) are behind Belgium (+1), Romania (+1) and Slovakia (0).
     """
-  scenarios.run(main, autostart: false, () => {
-    expect run_with(matches, uefa, "captions --home Slovakia --away Romania --score 1-1")
-      == printed(expected)
-  })
+  expect run_group_e("Slovakia", "Romania", uefa, "captions --score 1-1") == printed(expected)
 }
 
 test "teams that a block leaves equal start again with their own mini-table" with scenarios {
@@ -539,18 +507,14 @@ test "teams that a block leaves equal start again with their own mini-table" wit
     Calder are 3rd with 6 points. On goals scored in a mini-table of 3, Calder (1) are behind Avon (2) and Brent (2).
     Derwent are 4th with 0 points.
     """
-  scenarios.run(main, autostart: false, () => {
-    expect run_with(matches, uefa, "captions") == printed(expected)
-  })
+  expect files(matches, uefa).run("captions") == printed(expected)
 }
 
 fn expect_refusal(keys: Str, naming: Str) {
   command = each("table", "captions", "compare --home Brent --away Avon")
-  scenarios.run(main, autostart: false, () => {
-    result = run_with("Avon,Brent,1,0\nBrent,Avon,,", keys, command)
-    expect result.exit_code == 2 and result.stdout == ""
-    expect result.stderr.contains(naming)
-  })
+  result = files("Avon,Brent,1,0\nBrent,Avon,,", keys).run(command)
+  expect result.exit_code == 2 and result.stdout == ""
+  expect result.stderr.contains(naming)
 }
 
 test "a block is one or more head-to-head rules, and nothing else" with scenarios {
@@ -597,9 +561,7 @@ test "teams that an overall rule leaves tied can go on without going back" with 
     Avon are 3rd with 6 points. On overall goal difference, Avon (+1) are behind Calder (+3). On overall goals scored, Avon (2) are behind Brent (3).
     Derwent are 4th with 0 points.
     """
-  scenarios.run(main, autostart: false, () => {
-    expect run_with(matches, uefa, "captions") == printed(expected)
-  })
+  expect files(matches, uefa).run("captions") == printed(expected)
 }
 
 test "start_again has just two values" with scenarios {
@@ -632,10 +594,8 @@ test "a mini-table waits for its meetings, the live one included, in each tie af
     ],
     "min_meetings": 2
     """
-  scenarios.run(main, autostart: false, () => {
-    expect run_with(matches, keys, "captions --home Brent --away Avon --score 0-0")
-      == printed(expected)
-  })
+  expect files(matches, keys).run("captions --home Brent --away Avon --score 0-0")
+    == printed(expected)
 }
 
 test "a mini-table that was passed over is tried again on the teams left tied" with scenarios {
@@ -654,9 +614,7 @@ test "a mini-table that was passed over is tried again on the teams left tied" w
     E are 5th with 0 points. As it stands, they miss out.
     """
   keys = top(3) + `, "min_meetings": 1, "start_again": "after_head_to_head"`
-  scenarios.run(main, autostart: false, () => {
-    expect run_with(matches, keys, "captions") == printed(expected)
-  })
+  expect files(matches, keys).run("captions") == printed(expected)
 }
 
 test "it's passed over again if they haven't met either" with scenarios {
@@ -673,9 +631,7 @@ test "it's passed over again if they haven't met either" with scenarios {
     Derwent are 4th with 0 points.
     """
   keys = uefa + `, "min_meetings": 1`
-  scenarios.run(main, autostart: false, () => {
-    expect run_with(matches, keys, "captions") == printed(expected)
-  })
+  expect files(matches, keys).run("captions") == printed(expected)
 }
 
 test "teams don't go back to a mini-table that did count" with scenarios {
@@ -697,10 +653,8 @@ test "teams don't go back to a mini-table that did count" with scenarios {
       4  Derwent  3  0  0  3   1   6  -5    0
     """
   keys = uefa + `, "min_meetings": 1`
-  scenarios.run(main, autostart: false, () => {
-    expect run_with(matches, keys, "table --home Calder --away Avon --score 1-0")
-      == printed(expected)
-  })
+  expect files(matches, keys).run("table --home Calder --away Avon --score 1-0")
+    == printed(expected)
 }
 
 test "min_meetings is a whole number of at least 1" with scenarios {
@@ -724,13 +678,8 @@ test "the table has points after deductions, and a note in its own order and spe
     Avon: 3 points deducted
     Calder: 1 point deducted
     """
-  keys = """
-    "tiebreakers": ["head_to_head_points", "goal_difference"],
-    "deductions": \{"calder": 1, "AVON": 3}
-    """
-  scenarios.run(main, autostart: false, () => {
-    expect run_with(matches, keys, "table") == printed(expected)
-  })
+  keys = two_tiebreakers + `, "deductions": {"calder": 1, "AVON": 3}`
+  expect files(matches, keys).run("table") == printed(expected)
 }
 
 test "captions go by all four options together" with scenarios {
@@ -745,9 +694,7 @@ test "captions go by all four options together" with scenarios {
     Calder are 3rd with -1 points, after a deduction of 1.
     """
   keys = uefa + `, "min_meetings": 1, "deductions": {"Calder": 1}`
-  scenarios.run(main, autostart: false, () => {
-    expect run_with(matches, keys, "captions") == printed(expected)
-  })
+  expect files(matches, keys).run("captions") == printed(expected)
 }
 
 test "compare reports what the old display gets wrong for not knowing the options" with scenarios {
@@ -781,10 +728,8 @@ test "compare reports what the old display gets wrong for not knowing the option
       Shown 1st, but Avon are 2nd with 1 point, after a deduction of 3. On points in a mini-table of 2, Avon (3) are ahead of Calder (0).
     """
   keys = uefa + `, "min_meetings": 1, "deductions": {"Avon": 3}`
-  scenarios.run(main, autostart: false, () => {
-    expect run_with(matches, keys, "compare --home Brent --away Avon --score 0-0 --more 1")
-      == printed(expected)
-  })
+  expect files(matches, keys).run("compare --home Brent --away Avon --score 0-0 --more 1")
+    == printed(expected)
 }
 
 test "compare warns of wrong points if there's a deduction, even one that moves nobody"
@@ -804,10 +749,9 @@ test "compare warns of wrong points if there's a deduction, even one that moves 
     ),
     (`{}`, ""),
   )
-  with_example(() => {
-    write_file("rules.json", example_rules.replace(`{`, "\{\"deductions\": {deducted},"))
-    expect run_command("compare {live_inputs} --score 0-1 --more 0") == printed(report + warning)
-  })
+  rules = example.rules.replace(`{`, "\{\"deductions\": {deducted},")
+  expect Files { ..example, rules }.run("compare {example_live} --score 0-1 --more 0")
+    == printed(report + warning)
 }
 
 test "deductions are whole numbers from 1 to 9999, by name" with scenarios {
@@ -840,12 +784,10 @@ test "the largest deduction, for a team with no result, in any spelling that --h
     with scenarios {
   matches = "Queen's Park,Brent,,"
   keys = `"tiebreakers": [], "deductions": {" queen’s  park": 9999}`
-  scenarios.run(main, autostart: false, () => {
-    expect run_with(matches, keys, "table").stdout
-      .ends_with(" -9999\n\nQueen's Park: 9,999 points deducted\n")
-    expect run_with(matches, keys, "captions").stdout
-      .ends_with("Queen's Park are 2nd with -9,999 points, after a deduction of 9,999.\n")
-  })
+  league = files(matches, keys)
+  expect league.run("table").stdout.ends_with(" -9999\n\nQueen's Park: 9,999 points deducted\n")
+  expect league.run("captions").stdout
+    .ends_with("Queen's Park are 2nd with -9,999 points, after a deduction of 9,999.\n")
 }
 
 test "qualify is a whole number of at least 1, and less than the number of teams" with scenarios {
@@ -863,31 +805,14 @@ const last_round = """
   """
 
 // Rules under which that many teams go through.
-fn top(qualify: Int) -> Text {
-  "\"tiebreakers\": [\"head_to_head_points\", \"goal_difference\"], \"qualify\": {qualify}"
-}
+fn top(qualify: Int) -> Text { "{two_tiebreakers}, \"qualify\": {qualify}" }
 
 test "somebody has to go through, and somebody has to miss out" with scenarios {
-  scenarios.run(main, autostart: false, () => {
-    expect run_with(last_round, top(0), "captions")
-      == refused(`rules.json: "qualify": must be at least 1`)
-    expect run_with(last_round, top(4), "table")
-      == refused(`rules.json: "qualify": must be less than the number of teams, which is 4`)
-    expect run_with(last_round + "\nAvon,Eden,,", top(4), "table").exit_code == 0
-  })
-}
-
-const group_e = """
-  Romania,Ukraine,3,0
-  Belgium,Slovakia,0,1
-  Slovakia,Ukraine,1,2
-  Belgium,Romania,2,0
-  Slovakia,Romania,1,1
-  Ukraine,Belgium,,
-  """
-
-fn run_group_e(command: Str) -> CommandResult {
-  run_with(group_e, uefa + `, "qualify": 2`, "{command} --home Ukraine --away Belgium")
+  expect files(last_round, top(0)).run("captions")
+    == refused(`rules.json: "qualify": must be at least 1`)
+  expect files(last_round, top(4)).run("table")
+    == refused(`rules.json: "qualify": must be less than the number of teams, which is 4`)
+  expect files(last_round + "\nAvon,Eden,,", top(4)).run("table").exit_code == 0
 }
 
 test "a line follows the teams that go through" with scenarios {
@@ -901,9 +826,8 @@ test "a line follows the teams that go through" with scenarios {
       3  Slovakia  3  1  1  1   3   3   0    4
       4  Belgium   3  1  0  2   2   2   0    3
     """
-  scenarios.run(main, autostart: false, () => {
-    expect run_group_e("table --score 1-0") == printed(expected)
-  })
+  expect run_group_e("Ukraine", "Belgium", uefa + `, "qualify": 2`, "table --score 1-0")
+    == printed(expected)
 }
 
 test "the line needs no live match, and may leave out just one team" with scenarios {
@@ -915,9 +839,7 @@ test "the line needs no live match, and may leave out just one team" with scenar
     -----------------------------------------
       4  Derwent  3  0  0  3   1   5  -4    0
     """
-  scenarios.run(main, autostart: false, () => {
-    expect run_with(last_round, top(3), "table") == printed(expected)
-  })
+  expect files(last_round, top(3)).run("table") == printed(expected)
 }
 
 test "the line goes by points after deductions, whose notes still come last" with scenarios {
@@ -933,22 +855,16 @@ test "the line goes by points after deductions, whose notes still come last" wit
 
     Avon: 4 points deducted
     """
-  scenarios.run(main, autostart: false, () => {
-    expect run_with(
-      last_round,
-      top(1) + `, "deductions": {"Avon": 4}`,
-      "table --home Brent --away Calder --score 0-1",
-    ) == printed(expected)
-  })
+  keys = top(1) + `, "deductions": {"Avon": 4}`
+  expect files(last_round, keys).run("table --home Brent --away Calder --score 0-1")
+    == printed(expected)
 }
 
 test "the line is as long as the headings, whatever the names' characters" with scenarios {
-  scenarios.run(main, autostart: false, () => {
-    lines =
-      run_with("東京ヴェルディ,Alavés,1,0", top(1), "table").stdout.lines().map(line => "{line}")
-    expect lines[0] == "Pos  Team            P  W  D  L  GF  GA  GD  Pts"
-    expect lines[2] == "-".repeat(48) and lines.size == 4
-  })
+  lines =
+    files("東京ヴェルディ,Alavés,1,0", top(1)).run("table").stdout.lines().map(line => "{line}")
+  expect lines[0] == "Pos  Team            P  W  D  L  GF  GA  GD  Pts"
+  expect lines[2] == "-".repeat(48) and lines.size == 4
 }
 
 // Brent and Calder are level, behind Avon.
@@ -966,18 +882,14 @@ test "the line doesn't part level teams" with scenarios {
     Undecided: 2 teams are level for 1 place
     Derwent: 1 point deducted
     """
-  scenarios.run(main, autostart: false, () => {
-    expect run_with(level_for_second, top(2) + `, "deductions": {"Derwent": 1}`, "table")
-      == printed(expected)
-  })
+  expect files(level_for_second, top(2) + `, "deductions": {"Derwent": 1}`).run("table")
+    == printed(expected)
 }
 
 test "level teams that are all on one side of the line aren't undecided" with scenarios {
   qualify = each(1, 3)
-  scenarios.run(main, autostart: false, () => {
-    result = run_with(level_for_second, top(qualify), "table")
-    expect result.stdout.lines().size == 6 and result.stdout.lines()[1 + qualify] == "-".repeat(41)
-  })
+  result = files(level_for_second, top(qualify)).run("table")
+  expect result.stdout.lines().size == 6 and result.stdout.lines()[1 + qualify] == "-".repeat(41)
 }
 
 test "there's no line while nobody goes through, as before the first match" with scenarios {
@@ -989,9 +901,7 @@ test "there's no line while nobody goes through, as before the first match" with
 
     Undecided: 3 teams are level for 2 places
     """
-  scenarios.run(main, autostart: false, () => {
-    expect run_with("Avon,Brent,,\nBrent,Calder,,", top(2), "table") == printed(expected)
-  })
+  expect files("Avon,Brent,,\nBrent,Calder,,", top(2)).run("table") == printed(expected)
 }
 
 test "each caption says whether its team goes through" with scenarios {
@@ -1003,10 +913,8 @@ test "each caption says whether its team goes through" with scenarios {
     Calder are 3rd with 4 points. As it stands, they miss out.
     Derwent are 4th with 0 points. As it stands, they miss out.
     """
-  scenarios.run(main, autostart: false, () => {
-    expect run_with(last_round, top(2), "captions --home Brent --away Calder --score 2-1")
-      == printed(expected)
-  })
+  expect files(last_round, top(2)).run("captions --home Brent --away Calder --score 2-1")
+    == printed(expected)
 }
 
 test "it says so after all its reasons" with scenarios {
@@ -1018,9 +926,8 @@ test "it says so after all its reasons" with scenarios {
     Slovakia are 3rd with 4 points. On goal difference in a mini-table of 4, Slovakia (0) are behind Belgium (+1) and Romania (+1) but ahead of Ukraine (-2). As it stands, they miss out.
     Ukraine are 4th with 4 points. On goal difference in a mini-table of 4, Ukraine (-2) are behind Belgium (+1), Romania (+1) and Slovakia (0). As it stands, they miss out.
     """
-  scenarios.run(main, autostart: false, () => {
-    expect run_group_e("captions --score 0-0") == printed(expected)
-  })
+  expect run_group_e("Ukraine", "Belgium", uefa + `, "qualify": 2`, "captions --score 0-0")
+    == printed(expected)
 }
 
 test "compare's corrections say so too" with scenarios {
@@ -1038,9 +945,8 @@ test "compare's corrections say so too" with scenarios {
       Shown 4th, but Slovakia are 3rd with 4 points. On goal difference in a mini-table of 4, Slovakia (0) are behind Belgium (+1) and Romania (+1) but ahead of Ukraine (-2). As it stands, they miss out.
       Shown 3rd, but Ukraine are 4th with 4 points. On goal difference in a mini-table of 4, Ukraine (-2) are behind Belgium (+1), Romania (+1) and Slovakia (0). As it stands, they miss out.
     """
-  scenarios.run(main, autostart: false, () => {
-    expect run_group_e("compare --score 1-1 --more 0") == printed(expected)
-  })
+  expect run_group_e("Ukraine", "Belgium", uefa + `, "qualify": 2`, "compare --score 1-1 --more 0")
+    == printed(expected)
 }
 
 test "a caption doesn't send one level team through and put another out" with scenarios {
@@ -1050,9 +956,7 @@ test "a caption doesn't send one level team through and put another out" with sc
     Calder are joint 2nd with 1 point. No rule separates them from Brent. As it stands, their qualification is undecided.
     Derwent are 4th with 0 points. As it stands, they miss out.
     """
-  scenarios.run(main, autostart: false, () => {
-    expect run_with(level_for_second, top(2), "captions") == printed(expected)
-  })
+  expect files(level_for_second, top(2)).run("captions") == printed(expected)
 }
 
 // How many of a generated league's five teams may go through.
@@ -1075,28 +979,26 @@ test "qualify adds the model's line to the table and its sentences to the captio
     .map(((_, team)) => model.prospects(team, qualify, matches, day.book))
   through = endings.count(ending => ending.contains("go through"))
   level = endings.count(ending => ending.contains("undecided"))
-  scenarios.run(main, autostart: false, () => {
-    (captions, plain_captions) = day.with_and_without("captions", qualify)
-    expect captions
-      == plain_captions[..2] + List.filled_by(5, at => "{plain_captions[2 + at]} {endings[at]}")
+  (captions, plain_captions) = day.with_and_without("captions", qualify)
+  expect captions
+    == plain_captions[..2] + List.filled_by(5, at => "{plain_captions[2 + at]} {endings[at]}")
 
-    // The scoreline and a blank line come before the headings, and any notes after the five rows.
-    (grid, plain) = day.with_and_without("table", qualify)
-    var expected = copy plain
-    if level > 0 {
-      if expected.size == 8 { expected.push("") }
-      expected.insert(
-        9,
-        "Undecided: {level} teams are level for {(qualify - through).with_noun("place")}",
-      )
-    }
+  // The scoreline and a blank line come before the headings, and any notes after the five rows.
+  (grid, plain) = day.with_and_without("table", qualify)
+  var expected = copy plain
+  if level > 0 {
+    if expected.size == 8 { expected.push("") }
+    expected.insert(
+      9,
+      "Undecided: {level} teams are level for {(qualify - through).with_noun("place")}",
+    )
+  }
 
-    if through > 0 {
-      expected.insert(3 + through, "-".repeat(plain[2].char_count()))
-    }
+  if through > 0 {
+    expected.insert(3 + through, "-".repeat(plain[2].char_count()))
+  }
 
-    expect grid == expected
-  })
+  expect grid == expected
 }
 
 test "it adds the sentence for each correction's own scoreline to compare, and no more" (
@@ -1104,37 +1006,30 @@ test "it adds the sentence for each correction's own scoreline to compare, and n
   qualify: FewPlaces,
 ) with scenarios {
   day = match_day(seed)
-  scenarios.run(main, autostart: false, () => {
-    (report, plain) = day.with_and_without("compare --more 1", qualify)
-    var expected = List<Text>(), matches = List<Match>()
-    for line in plain {
-      words = line.words().list()
-      if words is [_, middle, _] and Score.read(middle) is some(score) {
-        matches = day.ending(score.home, score.away)
-      }
-
-      expected.push(match words {
-        ["Shown", _, "but", team, ..] =>
-          "{line} {model.prospects(team, qualify, matches, day.book)}"
-        else => line
-      })
+  (report, plain) = day.with_and_without("compare --more 1", qualify)
+  var expected = List<Text>(), matches = List<Match>()
+  for line in plain {
+    words = line.words().list()
+    if words is [_, middle, _] and Score.read(middle) is some(score) {
+      matches = day.ending(score.home, score.away)
     }
 
-    expect report == expected
-  })
-}
+    expected.push(match words {
+      ["Shown", _, "but", team, ..] => "{line} {model.prospects(team, qualify, matches, day.book)}"
+      else => line
+    })
+  }
 
-const two_tiebreakers = `"tiebreakers": ["head_to_head_points", "goal_difference"]`
+  expect report == expected
+}
 
 test "another style of quote doesn't make a second team" with scenarios {
   name = each("Avon ‚B‘", `Avon "B"`)
   matches = "Avon 'B',Calder,1,0\nBrent,Calder,3,0\nCalder,{samples.quoted_cell(name)},0,1"
-  scenarios.run(main, autostart: false, () => {
-    expect run_with(matches, top(1), "table") == refused(
-      "matches.csv: line 4: \"{name}\" differs from the earlier \"Avon 'B'\" "
-        + "only in case, typography or hidden characters"
-    )
-  })
+  expect files(matches, top(1)).run("table") == refused(
+    "matches.csv: line 4: \"{name}\" differs from the earlier \"Avon 'B'\" "
+      + "only in case, typography or hidden characters"
+  )
 }
 
 test "the options and the rules find a team by any style of quote or dash" with scenarios {
@@ -1147,7 +1042,5 @@ test "the options and the rules find a team by any style of quote or dash" with 
   keys = two_tiebreakers
     + `, "teams": ["Avon \u2033B\u2033", "Saint\u2015Ouen"], "deductions": {"Avon \u05f4B\u05f4": 1}`
   command = "captions --home 'Avon ‚B‘' --away Saint\u{5be}Ouen --score 1-0"
-  scenarios.run(main, autostart: false, () => {
-    expect run_with("Avon 'B',Saint-Ouen,,", keys, command) == printed(expected)
-  })
+  expect files("Avon 'B',Saint-Ouen,,", keys).run(command) == printed(expected)
 }
