@@ -14,7 +14,7 @@ fn captions_for(matches: [Match]) -> List<Text> {
 expect [1, 2, 3, 4, 11, 12, 13, 21, 102, 111].map(ordinal).join(" ")
   == "1st 2nd 3rd 4th 11th 12th 13th 21st 102nd 111th"
 
-test "points alone, and teams that are level" {
+test "a caption gives the points, and names any teams that are level" {
   expect captions_for([played("A", 1, 1, "B"), unplayed("A", "C")]) == [
     "A are joint 1st with 1 point. No rule separates them from B.",
     "B are joint 1st with 1 point. No rule separates them from A.",
@@ -122,7 +122,7 @@ test "places and their reasons match the model, under any regulations" {
   }
 }
 
-test "and so they do while teams wait for their return matches" {
+test "places and their reasons match the model while return matches are still to come" {
   book = Rulebook { ..usual_rules, min_meetings: 2, start_again: each(rulebook.StartAgain.all) }
   var said = List<Text>()
   for seed in 0..1000 {

@@ -22,7 +22,7 @@ test "a name can be typed without the file's hidden characters, or with extra sp
   expect LiveMatch.find([unplayed("B", listed)], "B", typed).away == listed
 }
 
-test "or in any language's capitals, or with a plain apostrophe" {
+test "a name can be typed in any language's capitals, or with a plain apostrophe" {
   (listed, typed) = each(("Beşiktaş", "BEŞİKTAŞ"), ("Queen’s Park", "Queen's Park"))
   expect LiveMatch.find([unplayed(listed, "B")], typed, "B").home == listed
 }

@@ -55,7 +55,7 @@ fn refused(message: Str) -> CommandResult {
   CommandResult { exit_code: 2, stderr: "standings: {message}\n" }
 }
 
-test "the table before kick-off" with scenarios {
+test "with no live match, the table has just the results so far" with scenarios {
   expected = """
     Pos  Team     P  W  D  L  GF  GA  GD  Pts
       1  Avon     2  2  0  0   3   0  +3    6
@@ -388,7 +388,7 @@ test "a line that's pasted twice doesn't count twice, if there's a fixture limit
     == refused("matches.csv: line 3: Avon v Brent is listed more often than the fixture limit of 1")
 }
 
-test "nor does the live match, if it's also there with a score" with scenarios {
+test "a fixture limit refuses a live match that's also listed with a score" with scenarios {
   command = each("table", "captions", "compare")
   matches = "Avon,Brent,,\nBrent,Calder,0,0\nAvon,Brent,2,1"
   keys = two_tiebreakers + `, "fixture_limit": 1`
@@ -396,7 +396,7 @@ test "nor does the live match, if it's also there with a score" with scenarios {
     == refused("matches.csv: line 4: Avon v Brent is listed more often than the fixture limit of 1")
 }
 
-test "the return match is a different fixture" with scenarios {
+test "a fixture limit takes the return match as a different fixture" with scenarios {
   expected = """
     As it stands: Brent 2-0 Avon
 
@@ -418,7 +418,8 @@ test "a fixture counts as often as the limit allows" with scenarios {
 
 // A close-run league with up to two lines repeated, and each key either left out, right or a little
 // wrong.
-test "the keys refuse what the model does, and change no other answer" (seed: u64) with scenarios {
+test "teams and fixture_limit refuse what the model does, and change no other answer" (seed: u64)
+    with scenarios {
   var rng = random.new(seed), day = match_day(seed), keys = ""
   for _ in 0..rng.below(3) {
     again = day.matches[rng.below(day.matches.size)]
@@ -617,7 +618,7 @@ test "a mini-table that was passed over is tried again on the teams left tied" w
   expect files(matches, keys).run("captions") == printed(expected)
 }
 
-test "it's passed over again if they haven't met either" with scenarios {
+test "a mini-table is passed over again if the teams left tied haven't met either" with scenarios {
   matches = """
     Avon,Derwent,2,1
     Brent,Derwent,1,0
@@ -682,7 +683,7 @@ test "the table has points after deductions, and a note in its own order and spe
   expect files(matches, keys).run("table") == printed(expected)
 }
 
-test "captions go by all four options together" with scenarios {
+test "captions go by a block, start_again, min_meetings and deductions together" with scenarios {
   matches = """
     Avon,Calder,1,0
     Brent,Calder,1,0
@@ -697,7 +698,8 @@ test "captions go by all four options together" with scenarios {
   expect files(matches, keys).run("captions") == printed(expected)
 }
 
-test "compare reports what the old display gets wrong for not knowing the options" with scenarios {
+test "compare reports the places that the old display gets wrong for ignoring a deduction"
+    with scenarios {
   matches = """
     Avon,Calder,2,0
     Calder,Brent,0,0
@@ -780,7 +782,7 @@ test "a deduction for no team, or for one team twice, is refused by name" with s
   expect_refusal("\"tiebreakers\": [], \"deductions\": {value}", naming: message)
 }
 
-test "the largest deduction, for a team with no result, in any spelling that --home takes"
+test "a team with no result can lose the largest deduction, in any spelling that --home takes"
     with scenarios {
   matches = "Queen's Park,Brent,,"
   keys = `"tiebreakers": [], "deductions": {" queen’s  park": 9999}`
@@ -830,7 +832,7 @@ test "a line follows the teams that go through" with scenarios {
     == printed(expected)
 }
 
-test "the line needs no live match, and may leave out just one team" with scenarios {
+test "the qualifying line needs no live match, and may leave out just one team" with scenarios {
   expected = """
     Pos  Team     P  W  D  L  GF  GA  GD  Pts
       1  Avon     3  2  1  0   4   1  +3    7
@@ -842,7 +844,7 @@ test "the line needs no live match, and may leave out just one team" with scenar
   expect files(last_round, top(3)).run("table") == printed(expected)
 }
 
-test "the line goes by points after deductions, whose notes still come last" with scenarios {
+test "the qualifying line goes by points after deductions, whose notes come last" with scenarios {
   expected = """
     As it stands: Brent 0-1 Calder
 
@@ -860,7 +862,8 @@ test "the line goes by points after deductions, whose notes still come last" wit
     == printed(expected)
 }
 
-test "the line is as long as the headings, whatever the names' characters" with scenarios {
+test "the qualifying line is as long as the headings, whatever the names' characters"
+    with scenarios {
   lines =
     files("東京ヴェルディ,Alavés,1,0", top(1)).run("table").stdout.lines().map(line => "{line}")
   expect lines[0] == "Pos  Team            P  W  D  L  GF  GA  GD  Pts"
@@ -870,7 +873,7 @@ test "the line is as long as the headings, whatever the names' characters" with 
 // Brent and Calder are level, behind Avon.
 const level_for_second = "Avon,Derwent,2,0\nBrent,Calder,1,1"
 
-test "the line doesn't part level teams" with scenarios {
+test "the qualifying line doesn't part level teams" with scenarios {
   expected = """
     Pos  Team     P  W  D  L  GF  GA  GD  Pts
       1  Avon     1  1  0  0   2   0  +2    3
@@ -886,13 +889,14 @@ test "the line doesn't part level teams" with scenarios {
     == printed(expected)
 }
 
-test "level teams that are all on one side of the line aren't undecided" with scenarios {
+test "level teams that are all on one side of the qualifying line aren't undecided" with scenarios {
   qualify = each(1, 3)
   result = files(level_for_second, top(qualify)).run("table")
   expect result.stdout.lines().size == 6 and result.stdout.lines()[1 + qualify] == "-".repeat(41)
 }
 
-test "there's no line while nobody goes through, as before the first match" with scenarios {
+test "there's no qualifying line while nobody goes through, as before the first match"
+    with scenarios {
   expected = """
     Pos  Team    P  W  D  L  GF  GA  GD  Pts
      =1  Avon    0  0  0  0   0   0   0    0
@@ -917,7 +921,7 @@ test "each caption says whether its team goes through" with scenarios {
     == printed(expected)
 }
 
-test "it says so after all its reasons" with scenarios {
+test "a caption says whether its team goes through after all its reasons" with scenarios {
   expected = """
     As it stands: Ukraine 0-0 Belgium
 
@@ -930,7 +934,7 @@ test "it says so after all its reasons" with scenarios {
     == printed(expected)
 }
 
-test "compare's corrections say so too" with scenarios {
+test "compare's corrections say whether each team goes through" with scenarios {
   expected = """
     As it stands: Ukraine 1-1 Belgium
 
@@ -1001,7 +1005,7 @@ test "qualify adds the model's line to the table and its sentences to the captio
   expect grid == expected
 }
 
-test "it adds the sentence for each correction's own scoreline to compare, and no more" (
+test "qualify adds the sentence for each correction's own scoreline to compare, and no more" (
   seed: u64,
   qualify: FewPlaces,
 ) with scenarios {

@@ -54,7 +54,7 @@ test "the old order goes by the supplied points" {
 }
 
 // Between two teams, only a win that's worth nothing can change who has more points.
-test "so does the old display's comparison of two teams' meetings" {
+test "the old display compares two teams' meetings by the supplied points" {
   book = Rulebook { win: 0, draw: 0, tiebreakers: [:single(:head_to_head_points)] }
   expect order([played("A", 0, 1, "B")], book) == ["A", "B"]
 }

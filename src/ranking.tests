@@ -25,7 +25,7 @@ test "teams that are still tied get a mini-table of their own" {
     == [:single(:head_to_head_goal_difference), :single(:head_to_head_points)]
 }
 
-test "the rules start again after a season's total splits a tie, too" {
+test "by default, the rules start again after an overall rule splits a tie" {
   matches = [played("A", 2, 0, "B"), played("B", 6, 3, "C"), played("C", 1, 0, "A")]
   book = Rulebook {
     tiebreakers: one_by_one([:head_to_head_points, :goal_difference, :goals_scored]),

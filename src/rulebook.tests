@@ -27,7 +27,7 @@ test "a fixture limit is a whole number of at least 1" {
   expect parse("\{\"fixture_limit\": {limit}, \"tiebreakers\": []}").fixture_limit == limit
 }
 
-test "and anything else is refused" {
+test "a fixture limit that isn't a whole number of at least 1 is refused" {
   limit = each("0", "-1", "1.5", `"1"`, "true", "null", "[1]")
   expect parse("\{\"fixture_limit\": {limit}, \"tiebreakers\": []}") fails json.Error {
     path: "fixture_limit",

@@ -29,7 +29,7 @@ test "a team can't get in twice by its spelling" {
   }
 }
 
-test "nor by Turkish or Greek capitals" {
+test "a team can't get in twice by Turkish or Greek capitals" {
   (name, capitals) =
     each(("Beşiktaş", "BEŞİKTAŞ"), ("Kasımpaşa", "KASIMPAŞA"), ("Ολυμπιακός", "ΟΛΥΜΠΙΑΚΟΣ"))
   expect parse("{header}{name},Brent,1,0\nBrent,{capitals},,") fails BadLine {
@@ -38,14 +38,14 @@ test "nor by Turkish or Greek capitals" {
   }
 }
 
-test "nor by a curly apostrophe" {
+test "a team can't get in twice by a curly apostrophe" {
   expect parse("{header}Queen's Park,Brent,1,0\nBrent,Queen’s Park,,") fails BadLine {
     line: 3,
     mistake: :two_spellings(_, _),
   }
 }
 
-test "nor by an invisible character, as pasted from a web page" {
+test "a team can't get in twice by an invisible character, as pasted from a web page" {
   expect parse("{header}Avon,Brent,1,0\nBrent,Avon\u{200b},,") fails BadLine {
     line: 3,
     mistake: :two_spellings(_, _),
@@ -54,7 +54,7 @@ test "nor by an invisible character, as pasted from a web page" {
   expect parse("{header}Avon,\u{200b},1,0") fails BadLine { line: 2, mistake: :blank_name }
 }
 
-test "nor by one that stands between two spaces" {
+test "a team can't get in twice by an invisible character between two spaces" {
   expect parse("{header}Avon Town,Brent,1,0\nBrent,Avon \u{200b} Town,,") fails BadLine {
     line: 3,
     mistake: :two_spellings(_, _),
@@ -99,7 +99,7 @@ test "every letter has the key of its capital and its small form" {
   }
 }
 
-test "so does every letter whose language has its own rule for capitals" {
+test "a letter has the key of its capital where a language has its own rule for capitals" {
   (small, capitals) = each(
     ("iı", "İI"),                // Turkish and Azerbaijani
     ("άέήίόύώΐΰ", "ΑΕΗΙΟΥΩΪΫ"),  // Greek drops the accent,
@@ -114,7 +114,7 @@ test "a typeset character has the key of the one on the keyboard" {
   for c in typeset.chars { expect team_key("A{c}z") == team_key("A{typed}z") }
 }
 
-test "so does the full-width form of every key" {
+test "a full-width character has the key of the one on the keyboard" {
   for code in 0x21..=0x7e {
     typed = Char.of(u32(code)) else panic("it's ASCII")
     wide = Char.of(u32(code + 0xfee0)) else panic("ASCII has full-width forms")
@@ -217,11 +217,11 @@ test "misnamed columns of goals aren't taken for matches still to come" {
 
 test "a score reads back as it's written" (score: Score) { expect Score.read("{score}") == score }
 
-test "anything else isn't a score" {
+test "a score is two numbers in range with a hyphen between them, and nothing else" {
   expect Score.read(each("", "2", "2-", "-1-0", "1--1", "1-2-3", "2:1", "10000-0")) is none
 }
 
-test "each mistake is put in words" {
+test "each mistake in a line of the matches is put in words" {
   (line, message) = each(
     (" ,Brent,,", "a team's name is blank"),
     ("A\u{1b},Brent,,", "a team's name has a character that can't be shown"),
@@ -244,13 +244,13 @@ test "ditto marks don't swallow the match between them" {
   expect parse(text) fails BadLine { line: 3, mistake: :swallows_a_line }
 }
 
-test "nor does a quote in the header" {
+test "a quote in the header doesn't swallow a match" {
   expect parse(
     "\nhome,away,home_goals,away_goals,\"\nAvon,Brent,1,0,\"\nBrent,Calder,1,0,\n"
   ) fails BadLine { line: 2, mistake: :swallows_a_line }
 }
 
-test "even one that makes the header wider" {
+test "a quote that makes the header wider doesn't swallow a match" {
   text = """
     date,home,away,"home_goals,away_goals,note
     1 May",Avon,Brent,",0,cup

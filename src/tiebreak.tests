@@ -28,7 +28,7 @@ test "teams that haven't met are left to the season's totals" {
   expect first_split(tie_of("A B"), matches, usual_rules) is none
 }
 
-test "each column of a mini-table" {
+test "each head-to-head rule reads its own column of the mini-table" {
   matches = [played("A", 4, 1, "B"), played("B", 2, 2, "A")]
   (rule, first, second) = each(
     (Rule.head_to_head_points, 7, 2),
