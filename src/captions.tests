@@ -1,8 +1,8 @@
 import ./model
 import ./rulebook { Rule, Rulebook }
 import ./samples {
-  circle, one_by_one, played, random_regulations, round_robin, unfinished_season, unplayed,
-  usual_rules,
+  circle, one_by_one, played, random_regulations, round_robin, tie_within_a_tie, unfinished_season,
+  unplayed, usual_rules,
 }
 import ./season { Match }
 
@@ -38,8 +38,7 @@ test "rivals are listed from best to worst, on both sides" {
 }
 
 test "each mini-table gets a sentence" {
-  matches = [played("A", 2, 0, "B"), played("B", 6, 3, "C"), played("C", 1, 0, "A")]
-  expect captions_for(matches)[1]
+  expect captions_for(tie_within_a_tie())[1]
     == "B are 2nd with 3 points. "
       + "On goal difference in a mini-table of 3, B (+1) are ahead of C (-2). "
       + "On points in a mini-table of 2, B (0) are behind A (3)."

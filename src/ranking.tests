@@ -1,8 +1,8 @@
 import random
 import ./model
 import ./samples {
-  Game, circle, league_of, one_by_one, played, random_regulations, round_robin, unplayed,
-  usual_rules,
+  Game, circle, league_of, one_by_one, played, random_regulations, round_robin, tie_within_a_tie,
+  unplayed, usual_rules,
 }
 
 fn places(matches: [Match], book: Rulebook = usual_rules) -> Text {
@@ -18,15 +18,14 @@ test "a circle has one answer, whichever match comes first" {
 }
 
 test "teams that are still tied get a mini-table of their own" {
-  // Among all three, A and B are both +1, and B scored more. But A beat B.
-  matches = [played("A", 2, 0, "B"), played("B", 6, 3, "C"), played("C", 1, 0, "A")]
+  matches = tie_within_a_tie()
   expect places(matches) == "1A 2B 3C"
   expect standings(matches, usual_rules)[0].deciding_steps()
     == [:single(:head_to_head_goal_difference), :single(:head_to_head_points)]
 }
 
 test "by default, the rules start again after an overall rule splits a tie" {
-  matches = [played("A", 2, 0, "B"), played("B", 6, 3, "C"), played("C", 1, 0, "A")]
+  matches = tie_within_a_tie()
   book = Rulebook {
     tiebreakers: one_by_one([:head_to_head_points, :goal_difference, :goals_scored]),
   }
@@ -36,14 +35,14 @@ test "by default, the rules start again after an overall rule splits a tie" {
 
 test "teams that don't go back are level when the entries run out" {
   // Goal difference drops C, and then A's win over B counts only if the rules start again.
-  matches = [played("A", 2, 0, "B"), played("B", 6, 3, "C"), played("C", 1, 0, "A")]
+  matches = tie_within_a_tie()
   book = Rulebook { tiebreakers: one_by_one([:head_to_head_points, :goal_difference]) }
   expect places(matches, book) == "1A 2B 3C"
   expect places(matches, Rulebook { ..book, start_again: :after_head_to_head }) == "1A 1B 3C"
 }
 
 test "a head-to-head rule's split always starts again" {
-  matches = [played("A", 2, 0, "B"), played("B", 6, 3, "C"), played("C", 1, 0, "A")]
+  matches = tie_within_a_tie()
   expect places(matches, Rulebook { ..usual_rules, start_again: :after_head_to_head }) == "1A 2B 3C"
 }
 

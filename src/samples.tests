@@ -17,6 +17,12 @@ pub fn circle() -> List<Match> {
   [played("A", 1, 0, "B"), played("B", 2, 0, "C"), played("C", 4, 0, "A")]
 }
 
+// A circle in which goal difference drops C, and leaves A and B tied on +1. B scored more, but A
+// beat B, so their order shows whether the two started again.
+pub fn tie_within_a_tie() -> List<Match> {
+  [played("A", 2, 0, "B"), played("B", 6, 3, "C"), played("C", 1, 0, "A")]
+}
+
 pub fn one_by_one(rules: [Rule]) -> List<Step> { rules.map(rule => Step.single(rule)) }
 
 pub const usual_rules = Rulebook {
