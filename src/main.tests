@@ -1,12 +1,14 @@
-// These tests run the real main, and the real Python, on a simulated machine.
+// Runs the real main, and the real Python, on a simulated machine. The tests that use these helpers
+// are in end_to_end/, in a file for each subject.
 import json
 import random
 import server/scenarios { CommandResult, run_command, write_file }
 import ./model
-import ./old_display { OldModule, Totals }
+import ./old_display
 import ./rulebook { Rulebook }
-import ./samples { Club, FewGoals, played, random_regulations, round_robin, unplayed, usual_rules }
+import ./samples { Club, FewGoals, random_regulations, round_robin, unplayed }
 import ./season { Goals }
+import ./end_to_end/common { run_group_e, top, two_tiebreakers, uefa }
 
 // What the crew's two files hold.
 pub data Files { matches: Text, rules: Text }
@@ -49,160 +51,18 @@ pub fn keys_of(book: Rulebook) -> Text {
   written[1..written.size - 1]
 }
 
-fn printed(lines: Str) -> CommandResult { CommandResult { stdout: "{lines}\n" } }
+pub fn printed(lines: Str) -> CommandResult { CommandResult { stdout: "{lines}\n" } }
 
-fn refused(message: Str) -> CommandResult {
+pub fn refused(message: Str) -> CommandResult {
   CommandResult { exit_code: 2, stderr: "standings: {message}\n" }
 }
 
-test "with no live match, the table has just the results so far" with scenarios {
-  expected = """
-    Pos  Team     P  W  D  L  GF  GA  GD  Pts
-      1  Avon     2  2  0  0   3   0  +3    6
-      2  Brent    3  2  0  1   5   3  +2    6
-      3  Calder   2  1  0  1   1   2  -1    3
-      4  Derwent  3  0  0  3   1   5  -4    0
-    """
-  expect example.run("table") == printed(expected)
-}
-
-test "a mistake in a file is reported, with where it is" with scenarios {
-  expect example.run("table", paths: "--matches x --rules rules.json")
-    == refused("x: no such file or folder")
-  expect example.run("table", paths: "--matches matches.csv --rules x")
-    == refused("x: no such file or folder")
-  bad_rules = `"draw": 4, "tiebreakers": []`
-  expect Files { ..example, rules: "\{{bad_rules}}" }.run("table")
-    == refused("rules.json: a draw can't be worth more than a win")
-  expect files("Avon,Avon,1,0", bad_rules).run("table")
-    == refused("matches.csv: line 2: a team can't play itself")
-}
-
-test "a file with no matches doesn't blank the scoreboard" with scenarios {
-  contents = each("", "junk", "home,away,home_goals,away_goals\n")
-  expect Files { ..example, matches: contents }.run("table")
-    == refused("matches.csv: it lists no matches")
-}
-
-test "the live score can make a tie of three" with scenarios {
-  expected = """
-    As it stands: Calder 3-0 Avon
-
-    Pos  Team     P  W  D  L  GF  GA  GD  Pts
-      1  Calder   3  2  0  1   4   2  +2    6
-      2  Brent    3  2  0  1   5   3  +2    6
-      3  Avon     3  2  0  1   3   3   0    6
-      4  Derwent  3  0  0  3   1   5  -4    0
-    """
-  expect example.run("table {example_live} --score 3-0") == printed(expected)
-}
-
-test "level teams share a marked place" with scenarios {
-  expected = """
-    As it stands: Calder 0-0 Avon
-
-    Pos  Team    P  W  D  L  GF  GA  GD  Pts
-     =1  Avon    1  0  1  0   0   0   0    1
-     =1  Calder  1  0  1  0   0   0   0    1
-      3  Brent   0  0  0  0   0   0   0    0
-    """
-  expect files("Calder,Avon,,\nAvon,Brent,,", keys_of(usual_rules)).run("table {example_live}")
-    == printed(expected)
-}
-
-test "a live match that's wrong or half given is refused" with scenarios {
-  (arguments, message) = each(
-    ("--home Avon --away Brent", "Avon v Brent already has a score"),
-    ("--home Avon --away Calder", "Avon v Calder is listed with home and away the other way round"),
-    ("--home Calder --away Eden", "Calder v Eden isn't in the file of matches"),
-    ("--home Calder", "--home and --away go together"),
-    ("--score 1-0", "--score needs --home and --away"),
-    ("--home Calder --away Avon --score 1", "a score such as 2-1"),
-  )
-  result = example.run("table {arguments}")
+// Every command refuses rules with these keys, in a message that has `naming` in it.
+pub fn expect_refusal(keys: Str, naming: Str) {
+  command = each("table", "captions", "compare --home Brent --away Avon")
+  result = files("Avon,Brent,1,0\nBrent,Avon,,", keys).run(command)
   expect result.exit_code == 2 and result.stdout == ""
-  expect result.stderr.contains(message)
-}
-
-test "captions come one to a line" with scenarios {
-  expected = """
-    As it stands: Calder 1-1 Avon
-
-    Avon are 1st with 7 points.
-    Brent are 2nd with 6 points.
-    Calder are 3rd with 4 points.
-    Derwent are 4th with 0 points.
-    """
-  expect example.run("captions {example_live} --score 1-1") == printed(expected)
-}
-
-test "compare lists each scoreline, and corrects the wrong ones" with scenarios {
-  expected = """
-    As it stands: Calder 1-0 Avon
-
-    Score  Calder  Avon  Old display
-    1-0    3rd     1st   right
-    1-1    3rd     1st   right
-    2-0    2nd     3rd   WRONG: out of order
-    2-1    3rd     1st   right
-
-    The old display would be wrong on 1 of 4 scorelines.
-
-    Calder 2-0 Avon
-      Shown 2nd, but Brent are 1st with 6 points. On overall goal difference, Brent (+2) are ahead of Avon (+1) and Calder (+1).
-      Shown 3rd, but Calder are 2nd with 6 points. On overall goal difference, Calder (+1) are behind Brent (+2). On points in a mini-table of 2, Calder (3) are ahead of Avon (0).
-      Shown 1st, but Avon are 3rd with 6 points. On overall goal difference, Avon (+1) are behind Brent (+2). On points in a mini-table of 2, Avon (0) are behind Calder (3).
-    """
-  expect example.run("compare {example_live} --score 1-0 --more 1") == printed(expected)
-}
-
-test "compare needs a live match, and scores that are in range" with scenarios {
-  expect example.run("compare") == refused("compare needs --home and --away")
-  expect example.run("compare {example_live} --score 9999-0")
-    == refused("--score and --more add up to over 9999 goals")
-}
-
-test "compare refuses more than 20 further goals, and gives the limit" with scenarios {
-  more = each("21", "333", "10000", "99999999999999999999")
-  result = example.run("compare {example_live} --more {more}")
-  expect result.exit_code == 2 and result.stdout == ""
-  expect result.stderr.contains("0 to 20")
-  expect OldModule.order never called
-}
-
-test "compare takes up to 20 further goals, as its help says" with scenarios {
-  expect example.run("compare {example_live} --more 20").stdout.contains(" of 441 scorelines.")
-  expect example.run("compare --help", paths: "").stdout.contains("(0 to 20) (3 by default)")
-}
-
-fn failed(message: Str) -> CommandResult {
-  CommandResult { exit_code: 1, stderr: "standings: {message}\n" }
-}
-
-test "nothing is shown if the older module's totals fail" with scenarios {
-  command = each("table", "captions", "compare")
-  OldModule.totals.answer_next(glue.LibraryError { message: "boom" })
-  expect example.run("{command} {example_live}") == failed("the older module failed: boom")
-}
-
-test "nothing is shown if the older module's totals list the wrong teams" with scenarios {
-  command = each("table", "captions", "compare")
-  OldModule.totals.answer_next(["Avon", "Brent", "Calder"].map(team => Totals { team }))
-  expect example.run("{command} {example_live}")
-    == failed("the older module didn't list every team exactly once")
-}
-
-test "compare shows nothing if the old order fails, even after a scoreline that worked"
-    with scenarios {
-  OldModule.order.answer_next(["Avon", "Brent", "Calder", "Derwent"])
-  OldModule.order.answer_next(glue.LibraryError { message: "boom" })
-  expect example.run("compare {example_live}") == failed("the older module failed: boom")
-}
-
-test "compare shows nothing if the old order lists the wrong teams" with scenarios {
-  OldModule.order.answer_next(["Avon", "Brent", "Calder", "Calder"])
-  expect example.run("compare {example_live}")
-    == failed("the older module didn't list every team exactly once")
+  expect result.stderr.contains(naming)
 }
 
 // A league, its rules, and which of its matches is the live one.
@@ -334,23 +194,6 @@ test "compare prints what the model says" (
   expect day.lines_printed("compare --score {now} --more {more}") == expected
 }
 
-test "compare goes by the supplied points" with scenarios {
-  // Brent's two draws put them first only if a draw is worth more than half of a win.
-  matches = """
-    Avon,Calder,1,0
-    Brent,Calder,0,0
-    Brent,Derwent,,
-    """
-  (points, line) = each(
-    (`"win": 3, "draw": 1`, "0-0    2nd    3rd      right"),
-    (`"win": 3, "draw": 2`, "0-0    1st    3rd      right"),
-    (`"win": 1, "draw": 1`, "0-0    1st    3rd      right"),
-  )
-  keys = points + `, "tiebreakers": ["goal_difference"]`
-  result = files(matches, keys).run("compare --home Brent --away Derwent --more 0")
-  expect result.stdout.lines()[3] == line
-}
-
 test "a misspelt name doesn't make a second team, if the teams are listed" with scenarios {
   command = each("table", "captions", "compare --home Brent --away Alaves")
   matches = "Alavés,Brent,1,0\nBrent,Alaves,,"
@@ -452,35 +295,6 @@ test "teams and fixture_limit refuse what the model does, and change no other an
   }
 }
 
-const two_tiebreakers = `"tiebreakers": ["head_to_head_points", "goal_difference"]`
-
-const uefa = """
-  "tiebreakers": [
-    ["head_to_head_points", "head_to_head_goal_difference", "head_to_head_goals_scored"],
-    "goal_difference",
-    "goals_scored"
-  ],
-  "start_again": "after_head_to_head"
-  """
-
-// Euro 2024's Group E, where all four teams finished with 4 points.
-const group_e = """
-  Romania,Ukraine,3,0
-  Belgium,Slovakia,0,1
-  Slovakia,Ukraine,1,2
-  Belgium,Romania,2,0
-  Slovakia,Romania,1,1
-  Ukraine,Belgium,0,0
-  """
-
-// Runs a command on Group E as if the match between these two teams were still live.
-fn run_group_e(home: Str, away: Str, keys: Str, command: Str) -> CommandResult {
-  fixture = "{home},{away},"
-  lines =
-    group_e.lines().map(line => if line.starts_with(fixture) { "{fixture}," } else { "{line}" })
-  files(lines.join("\n"), keys).run("{command} --home {home} --away {away}")
-}
-
 test "Euro 2024, group E, which Romania won on the mini-table of all four" with scenarios {
   expected = """
     As it stands: Slovakia 1-1 Romania
@@ -511,13 +325,6 @@ test "teams that a block leaves equal start again with their own mini-table" wit
   expect files(matches, uefa).run("captions") == printed(expected)
 }
 
-fn expect_refusal(keys: Str, naming: Str) {
-  command = each("table", "captions", "compare --home Brent --away Avon")
-  result = files("Avon,Brent,1,0\nBrent,Avon,,", keys).run(command)
-  expect result.exit_code == 2 and result.stdout == ""
-  expect result.stderr.contains(naming)
-}
-
 test "a block is one or more head-to-head rules, and nothing else" with scenarios {
   entry = each(
     `["head_to_head_points", "goal_difference"]`,
@@ -528,23 +335,6 @@ test "a block is one or more head-to-head rules, and nothing else" with scenario
     `null`,
   )
   expect_refusal("\"tiebreakers\": [{entry}]", naming: "tiebreakers")
-}
-
-test "a misspelt rule in a block is offered only the head-to-head rules" with scenarios {
-  expect_refusal(
-    `"tiebreakers": [["head_to_head_pts"]]`,
-    naming: `rules.json: "tiebreakers[0][0]": must be head_to_head_points, `
-      + "head_to_head_goal_difference, head_to_head_goals_scored, head_to_head_away_goals or "
-      + "head_to_head_wins\n",
-  )
-}
-
-test "an unknown key is named, with the keys that are allowed" with scenarios {
-  expect_refusal(
-    two_tiebreakers + `, "qualifies": 1`,
-    naming: `rules.json: line 1: "qualifies" isn't allowed here. A key must be win, draw, `
-      + "tiebreakers, start_again, min_meetings, deductions, teams, fixture_limit or qualify.\n",
-  )
 }
 
 test "teams that an overall rule leaves tied can go on without going back" with scenarios {
@@ -805,9 +595,6 @@ const last_round = """
   Derwent,Avon,0,1
   Brent,Calder,,
   """
-
-// Rules under which that many teams go through.
-fn top(qualify: Int) -> Text { "{two_tiebreakers}, \"qualify\": {qualify}" }
 
 test "somebody has to go through, and somebody has to miss out" with scenarios {
   expect files(last_round, top(0)).run("captions")
