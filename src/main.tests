@@ -1,14 +1,11 @@
 // Runs the real main, and the real Python, on a simulated machine. The tests that use these helpers
 // are in end_to_end/, in a file for each subject.
 import json
-import random
 import server/scenarios { CommandResult, run_command, write_file }
 import ./model
-import ./old_display
 import ./rulebook { Rulebook }
-import ./samples { Club, FewGoals, random_regulations, round_robin, unplayed }
-import ./season { Goals }
-import ./end_to_end/common { run_group_e, top, two_tiebreakers, uefa }
+import ./end_to_end/common { run_group_e, top, uefa }
+import ./end_to_end/generated { MatchDay, match_day }
 
 // What the crew's two files hold.
 pub data Files { matches: Text, rules: Text }
@@ -63,236 +60,6 @@ pub fn expect_refusal(keys: Str, naming: Str) {
   result = files("Avon,Brent,1,0\nBrent,Avon,,", keys).run(command)
   expect result.exit_code == 2 and result.stdout == ""
   expect result.stderr.contains(naming)
-}
-
-// A league, its rules, and which of its matches is the live one.
-data MatchDay { matches: List<Match>, book: Rulebook, live_at: Int }
-
-fn match_day(seed: u64) -> MatchDay {
-  var rng = random.new(seed), matches = round_robin(seed)
-  rng.shuffle(edit matches)
-  live_at = rng.below(matches.size)
-  for at, edit game in matches {
-    if at == live_at or rng.below(4) == 0 { game.score = none }
-  }
-
-  MatchDay { matches, book: random_regulations(seed +% 1), live_at }
-}
-
-fn MatchDay.ending(self, home_goals: Goals, away_goals: Goals) -> List<Match> {
-  var matches = copy @matches
-  matches[@live_at].score = Score { home: home_goals, away: away_goals }
-  matches
-}
-
-// Runs a command on the live match, with `keys` put at the start of the rules.
-fn MatchDay.run(self, command: Str, keys: Str = "") -> CommandResult {
-  lines = @matches.map(game => {
-    goals = game.score.map(score => "{score.home},{score.away}") else ","
-    "{game.home},{game.away},{goals}"
-  })
-
-  game = @matches[@live_at]
-  files(lines.join("\n"), keys + keys_of(@book))
-    .run("{command} --home {game.home} --away {game.away}")
-}
-
-// The lines that a command prints below its heading. Each has one space between its columns, and is
-// cut off after its first sentence.
-fn MatchDay.lines_printed(self, command: Str) -> List<Text> {
-  result = @run(command)
-  expect result.exit_code == 0 and result.stderr == ""
-  result.stdout.lines()[1..]
-    .filter(line => not line.is_empty())
-    .map(line => { line.cut('.').0.words().list().join(" ") })
-}
-
-const ordinals: List<Text> = ["1st", "2nd", "3rd", "4th", "5th"]
-
-fn is_shared(place: Int, places: [(Int, Text)]) -> Bool {
-  places.count(((other, _)) => other == place) > 1
-}
-
-fn position_in(places: [(Int, Text)], team: Str) -> Text {
-  (place, _) = places.first_where(((_, other)) => other == team) else panic("it's a team")
-  if is_shared(place, places) { "joint {ordinals[place - 1]}" } else { ordinals[place - 1] }
-}
-
-fn first_sentence(team: Str, matches: [Match], book: Rulebook) -> Text {
-  points = model.season_total(team, :points, matches, book).with_noun("point", "points")
-  lost = model.deduction(team, book)
-  after: Text = if lost > 0 { ", after a deduction of {lost}" } else { "" }
-  "{team} are {position_in(model.places(matches, book), team)} with {points}{after}"
-}
-
-test "table and captions print what the model says" (
-  seed: u64,
-  home_goals: FewGoals,
-  away_goals: FewGoals,
-) with scenarios {
-  day = match_day(seed)
-  matches = day.ending(home_goals, away_goals)
-  places = model.places(matches, day.book)
-  rows = places.map(((place, team)) => {
-    mark = if is_shared(place, places) { "=" } else { "" }
-    "{mark}{place} {team} {model.record(team, matches, day.book)}"
-  })
-
-  notes = places.filter(((_, team)) => model.deduction(team, day.book) > 0).map(((_, team)) => {
-    "{team}: {model.deduction(team, day.book).with_noun("point")} deducted"
-  })
-
-  expect day.lines_printed("table --score {home_goals}-{away_goals}")[1..] == rows + notes
-  expect day.lines_printed("captions --score {home_goals}-{away_goals}")
-    == places.map(((_, team)) => first_sentence(team, matches, day.book))
-}
-
-fn MatchDay.expected_comparison(self, now: Score, more: Int) -> List<Text> {
-  Match { home, away, .. } = @matches[@live_at]
-  var lines: List<Text> = ["Score {home} {away} Old display"], corrections = List<Text>(), wrong = 0
-  var shows_wrong_points = false
-  for home_goals in now.home..=now.home + more {
-    for away_goals in now.away..=now.away + more {
-      score = "{home_goals}-{away_goals}"
-      matches = @ending(home_goals, away_goals)
-      places = model.places(matches, @book)
-      shown = model.old_order(matches, @book) else old_display.order(matches, @book)
-      verdict = model.verdict(shown, matches, @book)
-      lines.push("{score} {position_in(places, home)} {position_in(places, away)} {verdict.label}")
-      for shown_totals in old_display.totals(matches, @book) {
-        proper = model.season_total(shown_totals.team, :points, matches, @book)
-        if shown_totals.points_earned != proper { shows_wrong_points = true }
-      }
-
-      if verdict is :right { continue }
-      wrong += 1
-      corrections.push("{home} {score} {away}")
-      for (place, team) in places {
-        at = shown.find(team) else panic("it's a team")
-        if at + 1 != place {
-          corrections.push("Shown {ordinals[at]}, but {first_sentence(team, matches, @book)}")
-        }
-      }
-    }
-  }
-
-  tried = (lines.size - 1).with_noun("scoreline", "scorelines")
-  lines.push("The old display would be wrong on {wrong} of {tried}")
-  if shows_wrong_points { lines.push("That counts places only") }
-  lines + corrections
-}
-
-test "compare prints what the model says" (
-  seed: u64,
-  home_goals: FewGoals,
-  away_goals: FewGoals,
-  more: FewGoals,
-) with scenarios {
-  day = match_day(seed)
-  now = Score { home: home_goals, away: away_goals }
-  expected = day.expected_comparison(now, more)
-  expect day.lines_printed("compare --score {now} --more {more}") == expected
-}
-
-test "a misspelt name doesn't make a second team, if the teams are listed" with scenarios {
-  command = each("table", "captions", "compare --home Brent --away Alaves")
-  matches = "Alavés,Brent,1,0\nBrent,Alaves,,"
-  keys = two_tiebreakers + `, "teams": ["Alavés", "Brent"]`
-  expect files(matches, keys).run(command)
-    == refused(`matches.csv: line 3: "Alaves" isn't among the teams in the rules`)
-}
-
-test "a mistake in the list of teams is refused, with the team's name" with scenarios {
-  (teams, message) = each(
-    (`["Avon", "Brent", "Calder"]`, `"Calder" is listed among the teams, but is in no match`),
-    (`["Avon", "Brent", "AVON"]`, `a team is listed twice, as "Avon" and "AVON"`),
-  )
-  matches = "Avon,Brent,1,0"
-  keys = "{two_tiebreakers}, \"teams\": {teams}"
-  expect files(matches, keys).run("captions") == refused("rules.json: {message}")
-}
-
-test "the table keeps the matches' spelling, and not the list's" with scenarios {
-  expected = """
-    Pos  Team          P  W  D  L  GF  GA  GD  Pts
-      1  KäPa          1  1  0  0   2   0  +2    3
-      2  Queen's Park  0  0  0  0   0   0   0    0
-      3  KaPa          1  0  0  1   0   2  -2    0
-    """
-  keys = two_tiebreakers + `, "teams": ["queen’s  park", "KAPA", "KäPa"]`
-  expect files("KäPa,KaPa,2,0\nKaPa,Queen's Park,,", keys).run("table") == printed(expected)
-}
-
-test "a line that's pasted twice doesn't count twice, if there's a fixture limit" with scenarios {
-  command = each("table", "captions")
-  matches = "Avon,Brent,1,0\nAvon,Brent,1,0"
-  keys = two_tiebreakers + `, "fixture_limit": 1`
-  expect files(matches, keys).run(command)
-    == refused("matches.csv: line 3: Avon v Brent is listed more often than the fixture limit of 1")
-}
-
-test "a fixture limit refuses a live match that's also listed with a score" with scenarios {
-  command = each("table", "captions", "compare")
-  matches = "Avon,Brent,,\nBrent,Calder,0,0\nAvon,Brent,2,1"
-  keys = two_tiebreakers + `, "fixture_limit": 1`
-  expect files(matches, keys).run("{command} --home Avon --away Brent")
-    == refused("matches.csv: line 4: Avon v Brent is listed more often than the fixture limit of 1")
-}
-
-test "a fixture limit takes the return match as a different fixture" with scenarios {
-  expected = """
-    As it stands: Brent 2-0 Avon
-
-    Pos  Team   P  W  D  L  GF  GA  GD  Pts
-      1  Brent  2  1  0  1   2   1  +1    3
-      2  Avon   2  1  0  1   1   2  -1    3
-    """
-  keys = two_tiebreakers + `, "teams": ["Brent", "Avon"], "fixture_limit": 1`
-  command = "table --home Brent --away Avon --score 2-0"
-  expect files("Avon,Brent,1,0\nBrent,Avon,,", keys).run(command) == printed(expected)
-}
-
-test "a fixture counts as often as the limit allows" with scenarios {
-  matches = "Avon,Brent,1,0\nAvon,Brent,1,0\nBrent,Avon,,"
-  keys = two_tiebreakers + `, "fixture_limit": 2`
-  expect files(matches, keys).run("captions")
-    == printed("Avon are 1st with 6 points.\nBrent are 2nd with 0 points.")
-}
-
-// A close-run league with up to two lines repeated, and each key either left out, right or a little
-// wrong.
-test "teams and fixture_limit refuse what the model does, and change no other answer" (seed: u64)
-    with scenarios {
-  var rng = random.new(seed), day = match_day(seed), keys = ""
-  for _ in 0..rng.below(3) {
-    again = day.matches[rng.below(day.matches.size)]
-    day.matches.push(if rng.below(3) == 0 { unplayed(again.away, again.home) } else { again })
-  }
-
-  var teams = Club.all.map(club => club.name.upper_ascii())
-  rng.shuffle(edit teams)
-  match rng.below(8) {
-    0 => _ = teams.pop()
-    1 => teams.push("F")
-    2 => teams.push("a")
-    else => {}
-  }
-
-  has_list = rng.below(4) > 0
-  limit = rng.below(4)
-  if has_list { keys.add("\"teams\": {json.encode(teams)}, ") }
-  if limit > 0 { keys.add("\"fixture_limit\": {limit}, ") }
-  fits = (not has_list or model.has_teams(day.matches, teams))
-    and (limit == 0 or model.most_repeats(day.matches) <= limit)
-
-  for command in ["table --score 2-1", "captions", "compare --more 1"] {
-    result = day.run(command, keys)
-    if fits {
-      expect result.exit_code == 0 and result == day.run(command)
-    } else {
-      expect result.exit_code == 2 and result.stdout == ""
-    }
-  }
 }
 
 test "qualify is a whole number of at least 1, and less than the number of teams" with scenarios {
