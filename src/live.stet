@@ -1,5 +1,6 @@
 // The match that's being played in the stadium.
-import ./season { Match, Score, team_key }
+import ./season { Match, Score }
+import ./team_names { team_key }
 
 // One of a season's unplayed matches. It keeps its position among the others, because the old
 // display depends on their order.

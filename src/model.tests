@@ -2,7 +2,8 @@
 // `team_key`, and adds up its own totals, so it checks the Python too.
 import ./comparison { Verdict }
 import ./rulebook { Rule, Rulebook, Step }
-import ./season { Match, team_key }
+import ./season { Match }
+import ./team_names { team_key }
 
 pub fn deduction(team: Str, book: Rulebook) -> Int {
   for name, points in book.deductions {

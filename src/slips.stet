@@ -1,7 +1,8 @@
 // Catches the slips in the matches that only the rules file can show up.
 import ./live { LiveMatch }
 import ./rulebook { FixtureLimit }
-import ./season { BadLine, Match, Schedule, Score, team_key }
+import ./season { BadLine, Match, Schedule, Score }
+import ./team_names { has_one_spelling_each, team_key }
 
 pub type BadList = has_twice(Text, Text) | has_no_match(Text)
 
@@ -19,7 +20,7 @@ pub spec fn has_listed_teams(matches: [Match], listed: [Text]) -> Bool {
   opaque
   matches.all(game => is_among(game.home, listed) and is_among(game.away, listed))
     and listed.all(team => matches.any(game => is_among(team, [game.home, game.away])))
-    and season.has_one_spelling_each(matches)
+    and has_one_spelling_each(matches)
 }
 
 spec fn is_among(name: Text, names: [Text]) -> Bool {
