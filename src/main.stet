@@ -8,11 +8,12 @@ import ./deductions
 import ./display
 import ./forecast { MoreGoals }
 import ./live { LiveMatch }
+import ./matches_file { Schedule }
 import ./old_display { OldModule }
 import ./qualifying
 import ./ranking
 import ./rulebook { RulesFile }
-import ./season { Match, Schedule, Score }
+import ./season { Match, Score }
 import ./slips
 
 // Shows a league table as it stands, with ties broken by mini-tables.
@@ -60,7 +61,7 @@ type BadInput { message: Text }
 
 fn read_matches(file: cli.File) -> Schedule {
   text = io.read_text(file.path()) catch e { fail BadInput { message: "{e.unquoted()}" } }
-  schedule = season.parse(text) catch e { fail BadInput { message: "{file.text()}: {e}" } }
+  schedule = matches_file.parse(text) catch e { fail BadInput { message: "{file.text()}: {e}" } }
   if schedule.matches.is_empty() {
     fail BadInput { message: "{file.text()}: it lists no matches" }
   }
@@ -82,7 +83,7 @@ fn check_for_slips(options: Options, schedule: Schedule, rules: RulesFile) {
   } catch failure {
     fail BadInput {
       message: match failure {
-        season.BadLine(e) => "{options.matches.text()}: {e}"
+        matches_file.BadLine(e) => "{options.matches.text()}: {e}"
         slips.BadList(e) => "{options.rules.text()}: {e}"
         deductions.BadName(e) => "{options.rules.text()}: {e}"
         qualifying.NobodyMissesOut(e) => "{options.rules.text()}: {e}"

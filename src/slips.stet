@@ -1,7 +1,8 @@
 // Catches the slips in the matches that only the rules file can show up.
 import ./live { LiveMatch }
+import ./matches_file { BadLine, Schedule }
 import ./rulebook { FixtureLimit }
-import ./season { BadLine, Match, Schedule, Score }
+import ./season { Match, Score }
 import ./team_names { has_one_spelling_each, team_key }
 
 pub type BadList = has_twice(Text, Text) | has_no_match(Text)

@@ -1,4 +1,6 @@
-fn schedule_of(lines: Str) -> Schedule { season.parse("home,away,home_goals,away_goals\n{lines}") }
+fn schedule_of(lines: Str) -> Schedule {
+  matches_file.parse("home,away,home_goals,away_goals\n{lines}")
+}
 
 test "a name that isn't listed is refused at its first line, at home or away" {
   line = each("Alaves,Brent,,", "Brent,Alaves,0,0")

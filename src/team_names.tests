@@ -1,6 +1,7 @@
 import random
+import ./matches_file { BadLine, header, parse }
 import ./samples { quoted_cell }
-import ./season { BadLine, header, parse, teams }
+import ./season { teams }
 
 type Slip = space | no_break_space | zero_width_space | soft_hyphen
 type Slips = List<Slip> where it.size <= 4
