@@ -83,7 +83,7 @@ fn check_for_slips(options: Options, schedule: Schedule, rules: RulesFile) {
   } catch failure {
     fail BadInput {
       message: match failure {
-        matches_file.BadLine(e) => "{options.matches.text()}: {e}"
+        slips.Slip(e) => "{options.matches.text()}: {e}"
         slips.BadList(e) => "{options.rules.text()}: {e}"
         deductions.BadName(e) => "{options.rules.text()}: {e}"
         qualifying.NobodyMissesOut(e) => "{options.rules.text()}: {e}"

@@ -14,8 +14,6 @@ pub type Mistake =
   | plays_itself
   | half_a_score
   | swallows_a_line
-  | unlisted(Text)
-  | over_limit(home: Text, away: Text, limit: Int)
 
 pub data BadLine { line: Int, mistake: Mistake }
 
@@ -31,9 +29,6 @@ pub BadLine is Shown {
       :plays_itself => "a team can't play itself"
       :half_a_score => "give both teams' goals, or neither"
       :swallows_a_line => "a quote runs on into a later line, and may hide a match"
-      :unlisted(name) => "\"{name}\" isn't among the teams in the rules"
-      :over_limit(home, away, limit) =>
-        "{home} v {away} is listed more often than the fixture limit of {limit}"
     }
 
     "line {@line}: {reason}"

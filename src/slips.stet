@@ -1,10 +1,26 @@
 // Catches the slips in the matches that only the rules file can show up.
 import ./live { LiveMatch }
-import ./matches_file { BadLine, Schedule }
+import ./matches_file { Schedule }
 import ./rulebook { FixtureLimit }
 import ./season { Match, Score }
 import ./team_names { has_one_spelling_each, team_key }
 
+// A line of the matches that makes sense by itself, but that the rules don't allow.
+pub type Slip =
+  | unlisted(line: Int, name: Text)
+  | over_limit(line: Int, home: Text, away: Text, limit: Int)
+
+pub Slip is Shown {
+  fn text(self) -> Text {
+    match self {
+      :unlisted(line, name) => "line {line}: \"{name}\" isn't among the teams in the rules"
+      :over_limit(line, home, away, limit) =>
+        "line {line}: {home} v {away} is listed more often than the fixture limit of {limit}"
+    }
+  }
+}
+
+// A mistake in the rules' own list of teams.
 pub type BadList = has_twice(Text, Text) | has_no_match(Text)
 
 pub BadList is Shown {
@@ -75,7 +91,7 @@ pub fn check_teams(schedule: Schedule, listed: [Text]) {
   if names.first_where(name => not by_key.has(team_key(name))) is some(name) {
     at = schedule.matches.find_where(game => game.home == name or game.away == name)
       else panic("every name is from a match")
-    fail BadLine { line: schedule.lines[at], mistake: :unlisted(name) }
+    fail Slip.unlisted(schedule.lines[at], name)
   }
 
   prove every name in names { is_among(name, listed) }
@@ -116,7 +132,7 @@ pub fn check_fixtures(schedule: Schedule, limit: FixtureLimit) {
 
     edit so_far = times.get_or_insert((game.home, game.away), 0)
     if so_far == limit {
-      fail BadLine { line: schedule.lines[at], mistake: :over_limit(game.home, game.away, limit) }
+      fail Slip.over_limit(schedule.lines[at], game.home, game.away, limit)
     }
 
     so_far += 1
