@@ -76,7 +76,7 @@ fn read_rules(file: cli.File) -> RulesFile {
 
 fn check_for_slips(options: Options, schedule: Schedule, rules: RulesFile) {
   {
-    if rules.teams is some(listed) { slips.check_teams(schedule, listed) }
+    if rules.teams is some(listed) { slips.check_listed_teams(schedule, listed) }
     if rules.fixture_limit is some(limit) { slips.check_fixtures(schedule, limit) }
     deductions.check_names(rules.book.value, schedule.matches)
     if rules.qualify is some(qualify) { qualifying.check(qualify, schedule.matches) }
@@ -105,7 +105,7 @@ fn run(options: Options) -> Text {
   claim if succeeds {
     OldModule.totals never failed
       and OldModule.order never failed
-      and old_display.check_teams never failed
+      and old_display.check_each_team_once never failed
   }
 
   // Both tables always go by the rules that were supplied.

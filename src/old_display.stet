@@ -49,7 +49,7 @@ pub port OldModule {
 // The older module left out a team, repeated one or made one up.
 pub data WrongTeams {}
 
-fn check_teams(listed: [Text], matches: [Match]) {
+fn check_each_team_once(listed: [Text], matches: [Match]) {
   claim if succeeds { is_permutation(listed, season.teams(matches).keys()) }
   claim if succeeds { listed.all_distinct(team => team) }
 
@@ -73,7 +73,7 @@ pub fn totals(matches: [Match], book: Rulebook) -> List<Totals> {
   }
 
   by_name = OldModule.totals(matches, rules_from(book)).sorted_by(each => each.team[..])
-  check_teams(by_name.map(each => each.team), matches)
+  check_each_team_once(by_name.map(each => each.team), matches)
   by_name
 }
 
@@ -82,6 +82,6 @@ pub fn order(matches: [Match], book: Rulebook) -> List<Text> {
   claim if succeeds { is_permutation(result, season.teams(matches).keys()) }
 
   teams = OldModule.order(matches, rules_from(book))
-  check_teams(teams, matches)
+  check_each_team_once(teams, matches)
   teams
 }

@@ -35,19 +35,20 @@ pub BadList is Shown {
 // Every name in the matches is a listed team's, and each listed team goes by exactly one of them.
 pub spec fn has_listed_teams(matches: [Match], listed: [Text]) -> Bool {
   opaque
-  matches.all(game => is_among(game.home, listed) and is_among(game.away, listed))
-    and listed.all(team => matches.any(game => is_among(team, [game.home, game.away])))
+  matches.all(game => is_named_in(game.home, listed) and is_named_in(game.away, listed))
+    and listed.all(team => matches.any(game => is_named_in(team, [game.home, game.away])))
     and has_one_spelling_each(matches)
 }
 
-spec fn is_among(name: Text, names: [Text]) -> Bool {
+spec fn is_named_in(name: Text, names: [Text]) -> Bool {
   names.any(other => team_key(other) == team_key(name))
 }
 
 // `standings` is proved to have each team of its matches once, so its table has the listed teams.
 pub proof fn table_has_listed_teams(shown: [Text], matches: [Match], listed: [Text]) {
   require has_listed_teams(matches, listed), is_permutation(shown, season.teams(matches).keys())
-  claim shown.all(name => is_among(name, listed)) and listed.all(team => is_among(team, shown))
+  claim shown.all(name => is_named_in(name, listed))
+    and listed.all(team => is_named_in(team, shown))
   claim shown.all_distinct(name => team_key(name))
 
   names = season.teams(matches).keys()
@@ -65,7 +66,7 @@ pub proof fn live_score_keeps_teams(game: LiveMatch, listed: [Text]) {
   }
 }
 
-pub fn check_teams(schedule: Schedule, listed: [Text]) {
+pub fn check_listed_teams(schedule: Schedule, listed: [Text]) {
   claim succeeds
     == (listed.all_distinct(team => team_key(team)) and has_listed_teams(schedule.matches, listed))
 
@@ -94,8 +95,10 @@ pub fn check_teams(schedule: Schedule, listed: [Text]) {
     fail Slip.unlisted(schedule.lines[at], name)
   }
 
-  prove every name in names { is_among(name, listed) }
-  prove schedule.matches.all(game => is_among(game.home, listed) and is_among(game.away, listed))
+  prove every name in names { is_named_in(name, listed) }
+  prove schedule.matches.all(
+    game => is_named_in(game.home, listed) and is_named_in(game.away, listed)
+  )
   playing = Set.of(names.map(name => team_key(name)))
   prove every game in schedule.matches {
     playing.has(team_key(game.home)) and playing.has(team_key(game.away))

@@ -5,19 +5,19 @@ fn schedule_of(lines: Str) -> Schedule {
 test "a name that isn't listed is refused at its first line, at home or away" {
   line = each("Alaves,Brent,,", "Brent,Alaves,0,0")
   schedule = schedule_of("Alavés,Brent,1,0\n\n{line}\n{line}")
-  expect check_teams(schedule, ["Alavés", "Brent"]) fails Slip.unlisted(4, "Alaves")
+  expect check_listed_teams(schedule, ["Alavés", "Brent"]) fails Slip.unlisted(4, "Alaves")
 }
 
 test "an empty list lets no team in" {
-  expect check_teams(schedule_of("Avon,Brent,,"), []) fails Slip.unlisted(2, "Avon")
+  expect check_listed_teams(schedule_of("Avon,Brent,,"), []) fails Slip.unlisted(2, "Avon")
 }
 
 test "a listed team needs a match, but not a result" {
-  expect check_teams(schedule_of("Avon,Brent,,"), ["Brent", "Avon"]) succeeds
-  expect check_teams(schedule_of("Avon,Brent,,"), [
+  expect check_listed_teams(schedule_of("Avon,Brent,,"), ["Brent", "Avon"]) succeeds
+  expect check_listed_teams(schedule_of("Avon,Brent,,"), [
     "Avon", "Calder", "Brent",
   ]) fails BadList.has_no_match("Calder")
-  expect check_teams(schedule_of("Avon,Brent,,"), [
+  expect check_listed_teams(schedule_of("Avon,Brent,,"), [
     "Avon", "Brent", " ",
   ]) fails BadList.has_no_match(" ")
 }
@@ -30,8 +30,8 @@ test "a team may be listed in any spelling that --home takes, but only once" {
     ("Av\u{ad}on", "Avon"),
   )
   schedule = schedule_of("{name},Brent,,")
-  expect check_teams(schedule, [listed, "Brent"]) succeeds
-  expect check_teams(schedule, [name, "Brent", listed]) fails BadList.has_twice(name, listed)
+  expect check_listed_teams(schedule, [listed, "Brent"]) succeeds
+  expect check_listed_teams(schedule, [name, "Brent", listed]) fails BadList.has_twice(name, listed)
 }
 
 test "a fixture is refused at the first line that's one too many" {
