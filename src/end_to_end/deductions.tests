@@ -116,3 +116,13 @@ test "a deduction for no team, or for one team twice, is refused by name" with s
   )
   expect_refusal("\"tiebreakers\": [], \"deductions\": {value}", naming: message)
 }
+
+test "of several bad names in the deductions, the first is the one that's refused" with scenarios {
+  (value, message) = each(
+    (`{"Avon": 1, "Calder": 1, "AVON": 1}`, `"Calder" is in the deductions, but is in no match`),
+    (`{"Calder": 1, "CALDER": 1}`, `"Calder" is in the deductions, but is in no match`),
+    (`{"Avon": 1, "AVON": 1, "Calder": 1}`, `twice, as "Avon" and "AVON"`),
+    (`{"Avon": 1, "Brent": 1, "BRENT": 1, "AVON": 1}`, `twice, as "Brent" and "BRENT"`),
+  )
+  expect_refusal("\"tiebreakers\": [], \"deductions\": {value}", naming: message)
+}
