@@ -30,21 +30,15 @@ pub fn check_names(book: Rulebook, matches: [Match]) {
 
   if book.deductions.is_empty() { return }
   playing = Set.of(season.teams(matches).keys().map(team => team_key(team)))
-  var by_key = Map<Text, Text>()
   names = book.deductions.keys()
-  for at, name in names {
-    invariant every key: Text {
-      by_key.has(key) == names[..at].any(each => team_key(each) == key)
-    }
+  unknown = names.find_where(name => not playing.has(team_key(name)))
 
-    invariant names[..at].all_distinct(each => team_key(each))
-    invariant names[..at].all(each => playing.has(team_key(each)))
-
-    key = team_key(name)
-    if not playing.has(key) { fail BadName.in_no_match(name) }
-    if by_key.get(key) is some(first) { fail BadName.given_twice(first, name) }
-    by_key[key] = name
+  // Of two mistakes, the crew is told of the one that comes first.
+  if team_names.find_repeat(names[..unknown else names.size]) is some(repeat) {
+    fail BadName.given_twice(names[repeat.first], names[repeat.second])
   }
+
+  if unknown is some(at) { fail BadName.in_no_match(names[at]) }
 }
 
 // The team's totals with its deduction, however the rules spell its name, and no other change.

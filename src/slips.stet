@@ -70,26 +70,19 @@ pub fn check_listed_teams(schedule: Schedule, listed: [Text]) {
   claim succeeds
     == (listed.all_distinct(team => team_key(team)) and has_listed_teams(schedule.matches, listed))
 
-  var by_key = Map<Text, Text>()
-  for at, team in listed {
-    invariant every key: Text {
-      by_key.has(key) == listed[..at].any(each => team_key(each) == key)
-    }
-
-    invariant listed[..at].all_distinct(each => team_key(each))
-
-    key = team_key(team)
-    if by_key.get(key) is some(first) { fail BadList.has_twice(first, team) }
-    by_key[key] = team
+  if team_names.find_repeat(listed) is some(repeat) {
+    fail BadList.has_twice(listed[repeat.first], listed[repeat.second])
   }
 
+  allowed = Set.of(listed.map(team => team_key(team)))
+  prove every key: Text { allowed.has(key) == listed.any(team => team_key(team) == key) }
   names = season.teams(schedule.matches).keys()
   prove every name in names {
     schedule.matches.any(game => game.home == name or game.away == name)
   }
 
   prove every game in schedule.matches { names.has(game.home) and names.has(game.away) }
-  if names.first_where(name => not by_key.has(team_key(name))) is some(name) {
+  if names.first_where(name => not allowed.has(team_key(name))) is some(name) {
     at = schedule.matches.find_where(game => game.home == name or game.away == name)
       else panic("every name is from a match")
     fail Slip.unlisted(schedule.lines[at], name)

@@ -49,6 +49,29 @@ pub fn team_key(name: Str) -> Text {
   without_case(unicode.words(visible).join(" "))
 }
 
+// Two positions in a list of names that are one team's.
+pub data Repeat { first: Size, second: Size }
+
+// Finds the first name that repeats an earlier one's team.
+pub fn find_repeat(names: [Text]) -> Repeat? {
+  claim (result is none) == names.all_distinct(name => team_key(name))
+
+  var first_at = Map<Text, Size>()
+  for at, name in names {
+    invariant every key: Text {
+      first_at.has(key) == names[..at].any(each => team_key(each) == key)
+    }
+
+    invariant names[..at].all_distinct(each => team_key(each))
+
+    key = team_key(name)
+    if first_at.get(key) is some(first) { return Repeat { first, second: at } }
+    first_at[key] = at
+  }
+
+  none
+}
+
 // No team goes by two names in these matches.
 pub spec fn has_one_spelling_each(matches: [Match]) -> Bool {
   every first in matches {
