@@ -1,4 +1,13 @@
 // What follows from `teams_above` and `is_numbered_from`, which `standings` is proved to go by.
+//
+// Two more guarantees each need a definition of the places to compare with, and have their own
+// files:
+// - guarantees/plain_rules.stet: with no option for ties, the first rule that separates any teams
+//   decides, and those that it leaves tied start again.
+// - guarantees/nothing_passed_over.stet: where no mini-table is passed over, `start_again` alone
+//   says which teams start again.
+//
+// The lemmas for all of these are in proofs/ranking.stet.
 part of ranking
 
 // Given the same totals, the order of the matches never affects a team's place.

@@ -8,7 +8,7 @@ import ./tiebreak {
   Entry, Split, Tie, deciding_step, figures, is_among, next_start, separates, step_at, worth,
 }
 
-part guarantees, nothing_passed_over, plain_rules, proofs/ranking
+part guarantees, guarantees/nothing_passed_over, guarantees/plain_rules, proofs/ranking
 
 pub data Row {
   place: Int,  // Level teams share a place, as in 1, 2, 2, 4.

@@ -75,7 +75,10 @@ pub fn check_listed_teams(schedule: Schedule, listed: [Text]) {
   }
 
   allowed = Set.of(listed.map(team => team_key(team)))
-  prove every key: Text { allowed.has(key) == listed.any(team => team_key(team) == key) }
+  prove every key: Text {
+    allowed.has(key) == listed.any(team => team_key(team) == key)
+  }
+
   names = season.teams(schedule.matches).keys()
   prove every name in names {
     schedule.matches.any(game => game.home == name or game.away == name)

@@ -1,4 +1,8 @@
-// Where no mini-table is passed over, `start_again` alone says which teams go back.
+// Where no mini-table is passed over, `start_again` alone says which teams start again.
+//
+// Teams also start again after a tie that passed over a mini-table, whatever `start_again` says.
+// This file proves that this exception moves no team whose own ties passed over none. Keep its
+// definition apart from `teams_above` and `next_start`, so that one slip can't change both.
 part of ranking
 
 // None of the ties that the team is in passes over a mini-table.
@@ -17,7 +21,7 @@ pub spec fn never_waits(
   never_waits(team, left_with(team, step, tied, matches, book), next, matches, book)
 }
 
-// What `teams_above` would be if passing over a mini-table sent nobody back.
+// How many of the tied teams finish above this one, if only `start_again` says who starts again.
 pub spec fn above_by_start_again(
   team: Totals,
   tied: [Totals],
@@ -35,7 +39,8 @@ pub spec fn above_by_start_again(
   ) + above_by_start_again(team, left_with(team, step, tied, matches, book), next, matches, book)
 }
 
-pub proof fn only_waiting_changes_a_place(
+// If none of a team's ties passes over a mini-table, it has the place that `start_again` gives it.
+pub proof fn start_again_alone_decides(
   team: Totals,
   tied: [Totals],
   start: Int,
@@ -50,5 +55,5 @@ pub proof fn only_waiting_changes_a_place(
   step = deciding_step(tied, start, matches, book) else return
   next = next_start(tied, start, matches, book)
   still_tied = left_with(team, step, tied, matches, book)
-  only_waiting_changes_a_place(team, still_tied, next, matches, book)
+  start_again_alone_decides(team, still_tied, next, matches, book)
 }

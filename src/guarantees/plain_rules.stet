@@ -1,4 +1,8 @@
-// Rules that use none of the options give the places that they gave before there were any.
+// With no block, no `min_meetings` and the default `start_again`, a tie is split by the first rule
+// that tells any of its teams apart, and those that are still tied start again from the first rule.
+//
+// This file says that in its own terms, with no steps or starting points, and proves that
+// `teams_above` agrees. Keep the two definitions apart, so that one slip can't change both.
 part of ranking
 
 // The book has just these rules, points included, with no block and no other option for ties.
@@ -15,7 +19,7 @@ spec fn rule_separates(rule: Rule, tied: [Totals], matches: [Match], book: Ruleb
   }
 }
 
-// `teams_above` as it was. The first rule that separates any teams decides, and they start again.
+// How many of the tied teams finish above this one, going by these rules one at a time.
 pub spec fn plain_teams_above(
   team: Totals,
   tied: [Totals],
@@ -32,7 +36,8 @@ pub spec fn plain_teams_above(
     + plain_teams_above(team, still_tied, rules, matches, book)
 }
 
-pub proof fn plain_rules_keep_their_places(
+// Under plain rules, every team has the place that `plain_teams_above` gives it.
+pub proof fn first_separating_rule_decides(
   team: Totals,
   tied: [Totals],
   rules: [Rule],
@@ -48,5 +53,5 @@ pub proof fn plain_rules_keep_their_places(
   at = rules.find_where(rule => rule_separates(rule, tied, matches, book)) else return
   one_rule_divides_alike(team, rules[at], tied, matches, book)
   still_tied = left_with(team, :single(rules[at]), tied, matches, book)
-  plain_rules_keep_their_places(team, still_tied, rules, matches, book)
+  first_separating_rule_decides(team, still_tied, rules, matches, book)
 }
