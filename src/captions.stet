@@ -16,7 +16,7 @@ pub fn caption(row: Row, rows: [Row], qualify: Qualify?) -> Text {
 
   var sentences: List<Text> = ["{team} are {position(row, rows)} with {points}."]
   for tie in row.ties {
-    if tie.was_too_early {
+    if tie.passes_over {
       sentences.push("A mini-table of {tie.size} doesn't count yet.")
     }
 

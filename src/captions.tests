@@ -129,7 +129,7 @@ test "places and their reasons match the model while return matches are still to
   }
 
   // Only going back can bring a smaller tie to these rules' mini-tables.
-  waits_twice = said.count(line => line.count("count yet") >= 2)
+  passed_over_twice = said.count(line => line.count("count yet") >= 2)
   counts_later = said.count(line => line.contains("count yet") and line.contains("in a mini-table"))
-  expect waits_twice >= 10 and counts_later >= 10
+  expect passed_over_twice >= 10 and counts_later >= 10
 }

@@ -91,13 +91,16 @@ fn sentence(team: Str, ours: Int, rule: Rule, table_size: Int, figures: [(Text, 
 // and what its caption says after the first sentence.
 fn follow(team: Str, everyone: [Text], matches: [Match], book: Rulebook) -> (Int, Text) {
   steps = [Step.single(:points)] + book.tiebreakers
-  var tied = copy everyone, above = 0, next = 0, said = "", has_said_too_early = false
+  var tied = copy everyone, above = 0, next = 0, said = ""
+
+  // Whether the tie that the team is in now has passed over a mini-table.
+  var has_passed_over = false
   while next < steps.size {
     rules = opened_out(steps[next])
     is_mini = rules[0].name.starts_with("head_to_head")
     if is_mini and not have_met(tied, matches, book.min_meetings else 0) {
-      if not has_said_too_early { said.add(" A mini-table of {tied.size} doesn't count yet.") }
-      has_said_too_early = true
+      if not has_passed_over { said.add(" A mini-table of {tied.size} doesn't count yet.") }
+      has_passed_over = true
       next += 1
       continue
     }
@@ -112,8 +115,8 @@ fn follow(team: Str, everyone: [Text], matches: [Match], book: Rulebook) -> (Int
       tied.retain(rival => figure(rival, opponents, rule, matches, book) == ours)
     }
 
-    goes_back = is_mini or book.start_again == :always or has_said_too_early
-    if tied.size < size_before { has_said_too_early = false }
+    goes_back = is_mini or book.start_again == :always or has_passed_over
+    if tied.size < size_before { has_passed_over = false }
     next = if tied.size < size_before and goes_back { 0 } else { next + 1 }
   }
 

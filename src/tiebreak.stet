@@ -21,8 +21,8 @@ pub data Split {
 // What the rules make of some tied teams.
 pub data Tie {
   size: Int,
-  was_too_early: Bool,  // A mini-table was passed over, as the teams haven't met often enough.
-  split: Split?,        // With none, the teams are level.
+  passes_over: Bool,  // It reaches a mini-table whose teams haven't met often enough.
+  split: Split?,      // With none, the teams are level.
 }
 
 pub spec fn is_among(game: Match, tied: [Totals]) -> Bool {
@@ -110,7 +110,7 @@ pub spec fn next_start(tied: [Totals], start: Int, matches: [Match], book: Ruleb
 pub fn examine(tied: [Totals], start: Int, matches: [Match], book: Rulebook) -> Tie {
   require start >= 0
   claim result.size == tied.size
-  claim result.was_too_early == passes_over(tied, start, matches, book)
+  claim result.passes_over == passes_over(tied, start, matches, book)
   claim result.split?.step == deciding_step(tied, start, matches, book)
   claim if result.split is some(split) {
     split.next_start == next_start(tied, start, matches, book)
@@ -123,7 +123,7 @@ pub fn examine(tied: [Totals], start: Int, matches: [Match], book: Rulebook) -> 
     }
   }
 
-  var tie = Tie { size: tied.size, was_too_early: false, split: none }
+  var tie = Tie { size: tied.size, passes_over: false, split: none }
   if tied.size < 2 { return tie }
   mini_league = matches_among(tied, matches)
   counts = meetings.mini_table_counts(tied, mini_league, book)
@@ -131,13 +131,13 @@ pub fn examine(tied: [Totals], start: Int, matches: [Match], book: Rulebook) -> 
   steps = book.steps()
   for at in start..steps.size {
     invariant deciding_index(tied, start, matches, book) == deciding_index(tied, at, matches, book)
-    invariant tie.was_too_early
+    invariant tie.passes_over
       == (not counts and any passed in start..at { step_at(passed, book).is_head_to_head() })
 
     step = steps[at]
     prove step == step_at(at, book)
     if step.is_head_to_head() and not counts {
-      tie.was_too_early = true
+      tie.passes_over = true
       continue
     }
 
@@ -150,7 +150,7 @@ pub fn examine(tied: [Totals], start: Int, matches: [Match], book: Rulebook) -> 
     if entries.any(entry => entry.values != entries[0].values) {
       goes_on = book.start_again is :after_head_to_head
         and not step.is_head_to_head()
-        and not tie.was_too_early
+        and not tie.passes_over
       tie.split = Split { step, entries, next_start: if goes_on { at + 1 } else { 0 } }
       return tie
     }

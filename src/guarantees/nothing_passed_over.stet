@@ -6,7 +6,7 @@
 part of ranking
 
 // None of the ties that the team is in passes over a mini-table.
-pub spec fn never_waits(
+pub spec fn never_passes_over(
   team: Totals,
   tied: [Totals],
   start: Int,
@@ -18,7 +18,7 @@ pub spec fn never_waits(
   if tiebreak.passes_over(tied, start, matches, book) { return false }
   step = deciding_step(tied, start, matches, book) else return true
   next = next_start(tied, start, matches, book)
-  never_waits(team, left_with(team, step, tied, matches, book), next, matches, book)
+  never_passes_over(team, left_with(team, step, tied, matches, book), next, matches, book)
 }
 
 // How many of the tied teams finish above this one, if only `start_again` says who starts again.
@@ -47,7 +47,7 @@ pub proof fn start_again_alone_decides(
   matches: [Match],
   book: Rulebook,
 ) {
-  require never_waits(team, tied, start, matches, book)
+  require never_passes_over(team, tied, start, matches, book)
   claim teams_above(team, tied, start, matches, book)
     == above_by_start_again(team, tied, start, matches, book)
   decreases tied.size
