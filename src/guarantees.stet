@@ -271,3 +271,12 @@ pub proof fn place_counts_better_teams(rows: [Row], at: Int) {
   prove every i in 0..at { rows[i].place <= at }
   prove every i in at..rows.size { rows[i].place > at }
 }
+
+// The first team that's 4th is in the fourth row.
+pub proof fn place_begins_at_its_row(rows: [Row], at: Int) {
+  require is_numbered_from(1, rows), 0 <= at < rows.size
+  claim 1 <= rows[at].place <= at + 1 and rows[rows[at].place - 1].place == rows[at].place
+  decreases at
+
+  if at > 0 { place_begins_at_its_row(rows, at - 1) }
+}

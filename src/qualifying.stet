@@ -64,9 +64,7 @@ pub proof fn line_agrees_with_fates(rows: [Row], qualify: Qualify) {
     (fate(row, rows, qualify) is :goes_through) == (at < teams_through(rows, qualify))
   }
 
-  prove every at in 0..rows.size {
-    1 <= rows[at].place <= at + 1 and rows[rows[at].place - 1].place == rows[at].place
-  }
+  ranking.place_begins_at_its_row(rows, qualify)
 }
 
 // Unless that would part level teams, exactly the top `qualify` go through, and the rest miss out.
@@ -95,14 +93,5 @@ pub proof fn nobody_is_wronged(rows: [Row], qualify: Qualify) {
   }
 
   ranking.place_counts_better_teams(rows, qualify)
-  place_begins_at_its_row(rows, qualify)
-}
-
-// The first team that's 4th is in the fourth row.
-proof fn place_begins_at_its_row(rows: [Row], at: Int) {
-  require ranking.is_numbered_from(1, rows), 0 <= at < rows.size
-  claim 1 <= rows[at].place <= at + 1 and rows[rows[at].place - 1].place == rows[at].place
-  decreases at
-
-  if at > 0 { place_begins_at_its_row(rows, at - 1) }
+  ranking.place_begins_at_its_row(rows, qualify)
 }

@@ -115,6 +115,9 @@ fn rank(
   ties = earlier + [tie]
   split = tie.split else return tied.map(totals => Row { place: top, totals, ties })
   var rows = List<Row>(), left = copy split.entries
+
+  // The entries still to rank are those below the ceiling, so it has to start above the best.
+  // Adding any item does that, since a list is greater than a shorter one that it begins with.
   spec var ceiling: [Int] = (left.map(entry => entry.values).max() else []) + [0]
   while left.map(entry => entry.values).max() is some(best) {
     invariant left == split.entries.filter(entry => entry.values < ceiling)

@@ -81,6 +81,9 @@ pub spec fn deciding_index(tied: [Totals], start: Int, matches: [Match], book: R
   deciding_index(tied, start + 1, matches, book)
 }
 
+// Step 0 is points, and the tiebreakers follow it. A spec function needs an answer for any index,
+// so one that's out of range gives points too. No place depends on that, since `deciding_index`
+// stays in range, and it lets a claim about head-to-head steps leave out the upper bound.
 pub spec fn step_at(at: Int, book: Rulebook) -> Step {
   book.tiebreakers.get(at - 1) else :single(:points)
 }
