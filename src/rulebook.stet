@@ -66,6 +66,7 @@ pub type Deduction = Int where 1 <= it <= 9999
 // As with goals, the limit keeps a season's totals from overflowing.
 pub type Points = Int where 0 <= it <= 9999
 
+// Each field is a key of the rules file, so a new one has to be added to `allowed_keys` too.
 pub data Rulebook {
   win: Points = 3,
   draw: Points = 1,
@@ -97,6 +98,8 @@ pub data RulesFile {
 
 RulesFile is Json { null_is_none = false }
 
+// What the refusal of an unknown key offers. It's written by hand, and has to follow the fields of
+// Rulebook and RulesFile. A test in rulebook.tests compares it with them.
 const allowed_keys =
   "win, draw, tiebreakers, start_again, min_meetings, deductions, teams, fixture_limit or qualify"
 
@@ -105,25 +108,46 @@ pub fn parse(text: Str) -> RulesFile {
 }
 
 // Mends those of json's messages that wouldn't tell the crew what to put right.
-fn reworded(take e: json.Error) -> json.Error {
-  // It says "line 1: wins isn't allowed here. Did you mean win?", but names only a near miss.
+//
+// Each mend picks out its case by the exact wording of json's message or path, which a later Stet
+// may change. The rules would still be refused, but with json's own advice, so each mend names the
+// test that would then fail.
+fn reworded(e: json.Error) -> json.Error {
+  naming_unknown_key(e) else offering_block_rules(e) else naming_deducted_team(e) else e
+}
+
+// Of an unknown key, json says "line 1: wins isn't allowed here. Did you mean win?". But it names
+// the key only if it's a near miss, and never lists the keys that are allowed.
+//
+// Tested by "any unknown key is named with its line…" in rulebook.tests.
+fn naming_unknown_key(e: json.Error) -> json.Error? {
   reason = "{e.reason}"
-  if reason.cut_text(" isn't allowed here") is (subject, some(rest)) {
-    line = subject.cut(':').0
-    guess = rest.trim_prefix(".")
-    advice = "{line}: \"{e.path}\" isn't allowed here.{guess} A key must be {allowed_keys}."
-    return json.Error { path: "", reason: system.unquoted_line(advice) }
-  }
+  (subject, some(rest)) = reason.cut_text(" isn't allowed here") else return none
+  line = subject.cut(':').0
+  guess = rest.trim_prefix(".")
+  advice = "{line}: \"{e.path}\" isn't allowed here.{guess} A key must be {allowed_keys}."
+  json.Error { path: "", reason: system.unquoted_line(advice) }
+}
 
-  // It offers every rule, even inside a block.
-  if e.has_wrong_form() and e.path.starts_with("tiebreakers[") and e.path.contains("][") {
-    names = Rule.all.filter(rule => rule.is_head_to_head).map(rule => "{rule.name}")
-    last = names.size - 1
-    advice = "must be {names[..last].join(", ")} or {names[last]}"
-    return json.Error { ..e, reason: system.unquoted_line(advice) }
-  }
+// In place of a misspelt rule, json offers every rule, even inside a block.
+//
+// Tested by "wherever a word is misspelt…" in rulebook.tests.
+fn offering_block_rules(e: json.Error) -> json.Error? {
+  if not (e.has_wrong_form() and is_inside_block(e.path)) { return none }
+  names = Rule.all.filter(rule => rule.is_head_to_head).map(rule => "{rule.name}")
+  last = names.size - 1
+  advice = "must be {names[..last].join(", ")} or {names[last]}"
+  json.Error { ..e, reason: system.unquoted_line(advice) }
+}
 
-  // It puts a * in place of a Map's key, but the crew needs the team's name.
-  if e.path.starts_with("deductions") { return e.with_logged_path(system.unquoted_line(e.path)) }
-  e
+// The path of an entry has one index, as in tiebreakers[2], and that of a block's rule has two, as
+// in tiebreakers[2][0].
+fn is_inside_block(path: Str) -> Bool { path.starts_with("tiebreakers[") and path.contains("][") }
+
+// In a message, json puts a * in place of a Map's key, but the crew needs the team's name.
+//
+// Tested by "a deduction for no team, or for one team twice…" in end_to_end/deductions.tests.
+fn naming_deducted_team(e: json.Error) -> json.Error? {
+  if not e.path.starts_with("deductions") { return none }
+  e.with_logged_path(system.unquoted_line(e.path))
 }
