@@ -5,7 +5,7 @@ import ./forecast { Outcome }
 import ./live { LiveMatch }
 import ./qualifying
 import ./ranking { Row }
-import ./rulebook { Figure, Qualify, Rulebook }
+import ./rulebook { Figure, Qualify }
 
 // A shared place is marked as in "=2".
 fn place_label(row: Row, rows: [Row]) -> Text {
@@ -69,7 +69,7 @@ pub fn caption_lines(rows: [Row], qualify: Qualify?) -> Text {
 }
 
 // A line for each score, and then what's wrong on each one that the old display gets wrong.
-pub fn forecast_report(game: LiveMatch, outcomes: [Outcome], book: Rulebook) -> Text {
+pub fn forecast_report(game: LiveMatch, outcomes: [Outcome], has_deductions: Bool) -> Text {
   var lines: List<List<Text>> = [["Score", game.home, game.away, "Old display"]]
   for outcome in outcomes {
     lines.push([
@@ -84,7 +84,7 @@ pub fn forecast_report(game: LiveMatch, outcomes: [Outcome], book: Rulebook) -> 
   tried = outcomes.size.with_noun("scoreline", "scorelines")
   var report = unicode.format_table(lines, [])
   report.add("\nThe old display would be wrong on {wrong.size.with_commas()} of {tried}.\n")
-  if not book.deductions.is_empty() {
+  if has_deductions {
     report.add(
       "That counts places only. It also shows too many points for any team with a deduction.\n"
     )

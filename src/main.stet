@@ -74,21 +74,16 @@ fn read_rules(file: cli.File) -> RulesFile {
   rulebook.parse(text) catch e { fail BadInput { message: "{file.text()}: {e}" } }
 }
 
-fn check_for_slips(options: Options, schedule: Schedule, rules: RulesFile) {
+// Refuses files that each make sense, but don't fit each other.
+fn check_files_agree(options: Options, schedule: Schedule, rules: RulesFile) {
   {
     if rules.teams is some(listed) { slips.check_listed_teams(schedule, listed) }
     if rules.fixture_limit is some(limit) { slips.check_fixtures(schedule, limit) }
     deductions.check_names(rules.book.value, schedule.matches)
     if rules.qualify is some(qualify) { qualifying.check(qualify, schedule.matches) }
   } catch failure {
-    fail BadInput {
-      message: match failure {
-        slips.Slip(e) => "{options.matches.text()}: {e}"
-        slips.BadList(e) => "{options.rules.text()}: {e}"
-        deductions.BadName(e) => "{options.rules.text()}: {e}"
-        qualifying.NobodyMissesOut(e) => "{options.rules.text()}: {e}"
-      },
-    }
+    at_fault = if failure is slips.Slip(_) { options.matches } else { options.rules }
+    fail BadInput { message: "{at_fault.text()}: {failure}" }
   }
 }
 
@@ -155,7 +150,7 @@ fn run(options: Options) -> Text {
 
   schedule = read_matches(options.matches)
   rules = read_rules(options.rules)
-  check_for_slips(options, schedule, rules)
+  check_files_agree(options, schedule, rules)
   matches = schedule.matches
   book = rules.book.value
   live_match = find_live_match(options, matches)
@@ -168,9 +163,15 @@ fn run(options: Options) -> Text {
       heading + display.caption_lines(ranking.standings(as_it_stands, book), rules.qualify)
     :compare(compare) => {
       game = live_match else fail BadInput { message: "compare needs --home and --away" }
-      proof slips.live_score_keeps_teams(game, rules.teams else [])
+
+      // The teams were checked with no score in the live match, but each table here has one.
+      if rules.teams is some(listed) {
+        proof slips.live_score_keeps_teams(game, listed)
+      }
+
       outcomes = forecast.outcomes(game, book, rules.qualify, score, compare.more.goals)
-      heading + display.forecast_report(game, outcomes, book)
+      has_deductions = not book.deductions.is_empty()
+      heading + display.forecast_report(game, outcomes, has_deductions)
     }
   }
 }
