@@ -1,8 +1,8 @@
 // The points that the rules take away from teams.
-import ./old_display { Totals }
 import ./rulebook { Rule, Rulebook }
 import ./season { Match }
 import ./team_names { team_key }
+import ./team_totals { Totals }
 import ./tiebreak { is_among, worth }
 
 pub type BadName = given_twice(Text, Text) | in_no_match(Text)

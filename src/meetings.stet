@@ -1,7 +1,7 @@
 // Whether some tied teams have played each other often enough for their mini-table to count.
-import ./old_display { Totals }
 import ./rulebook { Rulebook }
 import ./season { Match }
+import ./team_totals { Totals }
 
 // The two teams' matches that have a score, at either ground.
 pub spec fn times_met(first: Text, second: Text, matches: [Match]) -> Int {

@@ -2,25 +2,7 @@
 import glue
 import ./rulebook { Points, Rule, Rulebook }
 import ./season { Match }
-
-// One team's season so far.
-pub data Totals {
-  team: Text,
-  wins: Size = 0,
-  draws: Size = 0,
-  losses: Size = 0,
-  goals_scored: Size = 0,
-  goals_conceded: Size = 0,
-  away_goals: Size = 0,
-  points_earned: Size = 0,
-  points_deducted: Size = 0,  // The older module doesn't know of this. deductions.stet fills it in.
-}
-
-pub fn Totals.points(self) -> Int { @points_earned - @points_deducted }
-
-pub fn Totals.played(self) -> Int { @wins + @draws + @losses }
-
-pub fn Totals.goal_difference(self) -> Int { @goals_scored - @goals_conceded }
+import ./team_totals { Totals }
 
 // As much of the rules as the older module understands. Each block is opened out in order.
 pub data OldRules { win: Points, draw: Points, tiebreakers: List<Rule> }

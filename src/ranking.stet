@@ -1,9 +1,10 @@
 // Puts the whole league in order, by splitting each tie until no rule divides what's left.
 import ./deductions { deducted }
 import ./meetings { have_all_met, times_met }
-import ./old_display { OldModule, Totals }
+import ./old_display { OldModule }
 import ./rulebook { Rule, Rulebook, Step }
 import ./season { Match }
+import ./team_totals { Totals }
 import ./tiebreak {
   Entry, Split, Tie, deciding_step, figures, is_among, next_start, separates, step_at, worth,
 }

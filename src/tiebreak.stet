@@ -1,9 +1,9 @@
 // One round in breaking a tie: finding the first rule or block that tells any of the tied teams
 // apart.
 import ./meetings { have_all_met }
-import ./old_display { Totals }
 import ./rulebook { Figure, Rule, Rulebook, Step }
 import ./season { Goals, Match }
+import ./team_totals { Totals }
 
 part proofs/tiebreak
 

@@ -2,7 +2,8 @@
 import glue
 import server/scenarios { CommandResult }
 import ../main { example, example_live }
-import ../old_display { OldModule, Totals }
+import ../old_display { OldModule }
+import ../team_totals { Totals }
 
 fn failed(message: Str) -> CommandResult {
   CommandResult { exit_code: 1, stderr: "standings: {message}\n" }
