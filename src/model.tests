@@ -1,5 +1,6 @@
-// A slow, plain league table, written from SPEC.md. It calls nothing of the program's but
-// `team_key`, and adds up its own totals, so it checks the Python too.
+// A slow, plain league table, written from the rules in README.md and NOTES.md. It calls nothing of
+// the program's but `team_key`, and adds up its own totals, so it checks the Python too. Keep it
+// apart from the code that it checks, however alike they look.
 import ./comparison { Verdict }
 import ./rulebook { Rule, Rulebook, Step }
 import ./season { Match }
