@@ -25,8 +25,6 @@
 ### The table
 - A team with no result yet is in the table, with no points, and counts among the teams that
   `qualify` is checked against. A loss earns nothing.
-- Without `min_meetings`, a mini-table counts even if its teams haven't all met. So mid-season a
-  team can lose a tie to one that it hasn't played.
 - Level teams are listed in the order of their names' characters.
 - The old display can't show teams as level, so any level teams make it wrong. That's reported as
   "splits level teams", unless it also has teams "out of order".
@@ -45,24 +43,22 @@
   table's columns.
 
 ### Names
-- Extra spaces in a name in the matches are dropped. Two names there that differ only in case,
-  typography or hidden characters are refused. None of those four differences matters in `--home`,
-  `--away`, `teams` or `deductions`.
+- Extra spaces in a name in the matches are dropped.
 - Typography includes forms such as full-width letters. Quotes are in a row if only hidden
   characters stand between them, but not if a space does.
 - Case includes Turkish and Greek capitals, so the dot on an i and the accents on Greek letters
   don't tell two teams apart. Any other accent does.
 
-### The files and the options
+### The files
 - A team that plays itself, half a score and a file with no matches are refused.
 - A quoted cell may hold a line break. But a row that has one is refused if its cells also hold a
   whole line's worth of commas, since stray quotes, such as ditto marks, may have hidden a match.
   The header has to be on one line.
 - A team's goals in a match, and the points for a result, run from 0 to 9999. A draw can't be worth
   more than a win.
-- A deduction, a `min_meetings`, a `qualify` or a `fixture_limit` that's written as `1.0` is refused.
+- A deduction, a `min_meetings`, a `qualify` or a `fixture_limit` that's written as `1.0` is
+  refused.
 - To do without a key of the rules, leave it out, since a `null` is refused. An empty `deductions`
   deducts nothing, and an empty `teams` lets no team in.
 - An unknown key in the rules is refused by name, with the keys that are allowed. A misspelt rule is
   refused with the rules that could stand there, which in a block are only the head-to-head ones.
-- `--score` is 0-0 if it's left out.
