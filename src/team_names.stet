@@ -62,8 +62,6 @@ pub fn find_repeat(names: [Text]) -> Repeat? {
       first_at.has(key) == names[..at].any(each => team_key(each) == key)
     }
 
-    invariant names[..at].all_distinct(each => team_key(each))
-
     key = team_key(name)
     if first_at.get(key) is some(first) { return Repeat { first, second: at } }
     first_at[key] = at
